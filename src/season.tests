@@ -1,0 +1,35 @@
+fn season(text: Str) -> Season { Season.read(text) else panic("not a season") }
+
+test "a range includes both ends, and may run over the new year" {
+  expect season("nov-feb") == season("jan,feb,nov,dec")
+  expect season("apr-mar") == all_year
+  expect season("Dec - Mar, jul").text() == "jul,dec-mar"
+}
+
+test "what isn't a list of months is refused" {
+  expect Season.read(each("", "summer", "may-", "-may", "may,", "may-jun-jul", "5")) is none
+}
+
+test "every season reads back from its text" {
+  for bits in 1..4096 {
+    var months = [false; 12]
+    for month in 0..12 { months[month] = ((bits >> month) & 1) == 1 }
+    expect Season.read(Season { months }.text()) == Season { months }
+  }
+}
+
+test "a facility has to be there whenever the hotel is open" {
+  expect season("may-sep").serves(season("jun-aug"), 12)
+  expect not season("jan-nov").serves(all_year, 12)
+}
+
+test "a scheme may ask for fewer months, but only those in which the hotel is open count" {
+  expect season("jun-aug").serves(all_year, 3)
+  expect not season("jun-aug").serves(season("jul-dec"), 3)
+  expect not season("jun-aug").serves(season("dec-mar"), 1)
+}
+
+test "a hotel with a short season needs the facility for all of it" {
+  expect season("jun-aug").serves(season("jul-aug"), 3)
+  expect not season("jun-jul").serves(season("jul-aug"), 3)
+}
