@@ -1,4 +1,4 @@
-fn date(text: Str) -> time.Date { time.Date.read(text) else panic("not a date") }
+import ./helpers { date }
 
 test "evidence is current from its date to the end of its term" {
   photo = Evidence { kind: :photo, date: date("2026-01-07") }

@@ -1,9 +1,9 @@
-fn season(text: Str) -> Season { Season.read(text) else panic("not a season") }
+import ./helpers { months }
 
 test "a range includes both ends, and may run over the new year" {
-  expect season("nov-feb") == season("jan,feb,nov,dec")
-  expect season("apr-mar") == all_year
-  expect season("Dec - Mar, jul").text() == "jul,dec-mar"
+  expect months("nov-feb") == months("jan,feb,nov,dec")
+  expect months("apr-mar") == all_year
+  expect months("Dec - Mar, jul").text() == "jul,dec-mar"
 }
 
 test "what isn't a list of months is refused" {
@@ -19,17 +19,17 @@ test "every season reads back from its text" {
 }
 
 test "a facility has to be there whenever the hotel is open" {
-  expect season("may-sep").serves(season("jun-aug"), 12)
-  expect not season("jan-nov").serves(all_year, 12)
+  expect months("may-sep").serves(months("jun-aug"), 12)
+  expect not months("jan-nov").serves(all_year, 12)
 }
 
 test "a scheme may ask for fewer months, but only those in which the hotel is open count" {
-  expect season("jun-aug").serves(all_year, 3)
-  expect not season("jun-aug").serves(season("jul-dec"), 3)
-  expect not season("jun-aug").serves(season("dec-mar"), 1)
+  expect months("jun-aug").serves(all_year, 3)
+  expect not months("jun-aug").serves(months("jul-dec"), 3)
+  expect not months("jun-aug").serves(months("dec-mar"), 1)
 }
 
 test "a hotel with a short season needs the facility for all of it" {
-  expect season("jun-aug").serves(season("jul-aug"), 3)
-  expect not season("jun-jul").serves(season("jul-aug"), 3)
+  expect months("jun-aug").serves(months("jul-aug"), 3)
+  expect not months("jun-jul").serves(months("jul-aug"), 3)
 }
