@@ -1,0 +1,58 @@
+import ./area { ListedTooOften }
+import ./helpers { today }
+import ./scheme { Facility }
+
+const sample = `
+  {
+    "name": "Seaview",
+    "open": "apr-oct",
+    "facilities": [{"name": "wifi", "evidence": [{"kind": "photo", "date": "2026-12-01"}]}],
+    "room_types": [
+      {"name": "Single", "rooms": 10},
+      {"name": "Double", "rooms": 30, "facilities": [
+        {"name": "tv", "rooms": 20, "evidence": [{"kind": "photo", "date": "2026-12-01"}]}
+      ]},
+      {"name": "Suite", "rooms": 2, "facilities": [
+        {"name": "tv", "open": "mar-nov", "evidence": [{"kind": "photo", "date": "2026-12-01"}]}
+      ]}
+    ]
+  }
+  `
+
+fn changed(from: Str, to: Str) -> Hotel { Hotel.from_json(sample.replace(from, to)) }
+
+fn Hotel.share_of(self, name: Name, scope: Scope) -> Share {
+  facility = Facility { scope, evidence: :photo }
+  @share(Terms { name, facility, hotel_open: @open, day: today, evidence_valid_days: 365 })
+}
+
+test "a share is of the rooms of every type" {
+  expect Hotel.from_json(sample).share_of("tv", :rooms) == Share { covered: 22, total: 42 }
+}
+
+test "what's listed for the whole hotel covers no rooms, and the reverse" {
+  hotel = Hotel.from_json(sample)
+  expect hotel.share_of("wifi", :hotel) == Share { covered: 1, total: 1 }
+  expect hotel.share_of("wifi", :rooms) == Share { covered: 0, total: 42 }
+  expect hotel.share_of("tv", :hotel) == Share { covered: 0, total: 1 }
+}
+
+test "a hotel needs rooms, and no more than can be counted" {
+  expect Hotel.from_json(`{"name": "Inn", "room_types": []}`) fails Problem.no_rooms
+  expect changed(`"rooms": 10`, each(`"rooms": 0`, `"rooms": 9.5`)) fails json.Error { .. }
+  expect changed(`"rooms": 10`, `"rooms": 4294967264`) fails Problem.too_many_rooms
+  expect changed(`"rooms": 10`, `"rooms": 4294967263`).share_of("tv", :rooms).covered == 22
+}
+
+test "an inventory that would count something twice is refused" {
+  expect changed("Suite", "Double") fails Problem.repeated_room_type("Double")
+  expect changed(`"rooms": 20`, `"rooms": 31`) fails ListedTooOften { room_type: "Double", .. }
+  expect changed(`{"name": "wifi"`, `{"name": "wifi"}, {"name": "wifi"`) fails ListedTooOften {
+    room_type: none,
+    facility: "wifi",
+  }
+}
+
+test "a facility of the whole hotel has no number of rooms" {
+  expect changed(`"wifi"`, `"wifi", "rooms": 1`) fails Problem.rooms_of_hotel_facility("wifi")
+}
