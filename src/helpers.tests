@@ -1,5 +1,9 @@
 // What the tests of several modules share.
 import time
+import ./area { Rooms }
+import ./evidence { Evidence }
+import ./hotel { Entry, Inventory, RoomType }
+import ./scheme { Name, Scheme }
 import ./season { Season }
 
 pub fn date(text: Str) -> time.Date { time.Date.read(text) else panic("not a date") }
@@ -7,3 +11,54 @@ pub fn date(text: Str) -> time.Date { time.Date.read(text) else panic("not a dat
 pub fn months(text: Str) -> Season { Season.read(text) else panic("not a season") }
 
 pub const today = time.Date { year: 2027, month: 1, day: 7 }
+
+// A scheme that's small enough to work out by hand.
+pub fn small_scheme() -> Scheme {
+  source = `
+    {
+      "evidence_valid_days": 365,
+      "facilities": {
+        "reception": {"scope": "hotel", "evidence": "photo"},
+        "lift": {"scope": "hotel", "evidence": "inspection"},
+        "sauna": {"scope": "hotel", "evidence": "photo"},
+        "indoor pool": {"scope": "hotel", "evidence": "photo"},
+        "outdoor pool": {"scope": "hotel", "evidence": "photo", "min_months": 3},
+        "tv": {"scope": "rooms", "evidence": "photo"}
+      },
+      "groups": [
+        {"name": "Swimming", "awards": [
+          {"facility": "outdoor pool", "points": 10},
+          {"facility": "indoor pool", "points": 15}
+        ]},
+        {"name": "Sauna", "awards": [{"facility": "sauna", "points": 5}]},
+        {"name": "Television", "awards": [
+          {"facility": "tv", "points": 5},
+          {"facility": "tv", "percent": 50, "points": 2}
+        ]}
+      ],
+      "bands": [
+        {"stars": 1, "points": 0, "mandatory": [{"facility": "reception"}]},
+        {"stars": 2, "points": 2, "mandatory": [{"facility": "tv", "percent": 50}]},
+        {"stars": 3, "points": 17, "mandatory": [{"facility": "lift"}]}
+      ]
+    }
+    `
+
+  Scheme.from_json(source) catch e { panic("{e}") }
+}
+
+// A facility that was inspected today.
+pub fn inspected(take name: Name, rooms: Rooms? = none) -> Entry {
+  Entry { name, rooms, evidence: [Evidence { kind: :inspection, date: today }] }
+}
+
+// A hotel of 41 rooms, some of which have a TV. All that it has was inspected today.
+pub fn inn(facilities: [Name], tvs: u32 = 0) -> Inventory {
+  var doubles = RoomType { name: "Double", rooms: 41 }
+  if tvs > 0 { doubles.facilities.push(inspected("tv", tvs)) }
+  Inventory {
+    name: "Inn",
+    facilities: facilities.map(name => inspected(name)),
+    room_types: [doubles],
+  }
+}

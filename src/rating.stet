@@ -1,0 +1,117 @@
+// The points and the star band that a hotel earns.
+import time
+import ./area { Terms }
+import ./hotel { Hotel, covered_rooms, total_rooms }
+import ./scheme { Award, Band, Group, Name, Scheme, Standard }
+import ./share { Share, whole }
+
+// A hotel, judged by a scheme on a given day.
+pub data Rating { scheme: read Scheme, hotel: read Hotel, day: time.Date }
+
+// None if the scheme doesn't know the facility.
+pub fn Rating.terms(self, name: Name) -> Terms? {
+  Terms {
+    name,
+    facility: try @scheme.facilities.get(name),
+    hotel_open: @hotel.open,
+    day: @day,
+    evidence_valid_days: @scheme.evidence_valid_days,
+  }
+}
+
+pub fn Rating.share(self, facility: Name) -> Share {
+  @hotel.share(@terms(facility) else panic("a scheme's standards name only its own facilities"))
+}
+
+pub spec fn is_met(rating: Rating, standard: Standard) -> Bool {
+  facility = rating.scheme.facilities.get(standard.facility) else return false
+  terms = Terms {
+    name: standard.facility,
+    facility,
+    hotel_open: rating.hotel.open,
+    day: rating.day,
+    evidence_valid_days: rating.scheme.evidence_valid_days,
+  }
+
+  covered_rooms(rating.hotel, terms) * whole
+    >= total_rooms(rating.hotel, facility.scope) * standard.percent.units
+}
+
+pub fn Rating.meets(self, standard: Standard) -> Bool {
+  claim result == is_met(self, standard)
+
+  @share(standard.facility).meets(standard.percent)
+}
+
+// The most points of any of these awards that the hotel has earned.
+spec fn best_points(rating: Rating, awards: [Award]) -> Int {
+  claim every award in awards {
+    if is_met(rating, award.standard()) { award.points <= result }
+  }
+
+  claim result == 0
+    or any award in awards { is_met(rating, award.standard()) and award.points == result }
+
+  last = awards.last() else return 0
+  others = best_points(rating, awards[..awards.size - 1])
+  if is_met(rating, last.standard()) { max(others, Int(last.points)) } else { others }
+}
+
+// The award that counts in this group. Of equal ones, it's the first.
+pub fn Rating.best_award(self, group: Group) -> Award? {
+  claim (result?.points else 0) == best_points(self, group.awards)
+  claim if result is some(best) { group.awards.has(best) and is_met(self, best.standard()) }
+
+  var best: Award? = none
+  for at, award in group.awards {
+    invariant (best?.points else 0) == best_points(self, group.awards[..at])
+
+    if award.points > (best?.points else 0) and @meets(award.standard()) { best = award }
+  }
+
+  best
+}
+
+pub spec fn points_earned(rating: Rating) -> Int {
+  rating.scheme.groups.sum(group => best_points(rating, group.awards))
+}
+
+pub fn Rating.points(self) -> Int {
+  claim result == points_earned(self)
+
+  var points = 0
+  for group in @scheme.groups { points += @best_award(group)?.points else 0 }
+  points
+}
+
+pub spec fn passes(rating: Rating, band: Band) -> Bool {
+  points_earned(rating) >= band.points
+    and every standard in band.mandatory { is_met(rating, standard) }
+}
+
+// The hotel has earned this many stars, and no more.
+pub spec fn earns(rating: Rating, stars: Int) -> Bool {
+  bands = rating.scheme.bands
+  0 <= stars <= bands.size
+    and (every at in 0..stars { passes(rating, bands[at]) })
+    and (stars == bands.size or not passes(rating, bands[stars]))
+}
+
+pub fn Rating.stars(self) -> Size {
+  claim earns(self, result)
+
+  // Points never make up for a missing mandatory facility.
+  claim every at, band in @scheme.bands {
+    every standard in band.mandatory { is_met(self, standard) or result <= at }
+  }
+
+  points = @points()
+  for below, band in @scheme.bands {
+    if points < band.points { return below }
+    for standard in band.mandatory {
+      if not @meets(standard) { return below }
+    }
+  }
+
+  @scheme.bands.size
+}
