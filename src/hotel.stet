@@ -7,7 +7,12 @@ import ./season { Season, all_year }
 import ./share { Share }
 
 // A facility as the hotel describes it. Without `rooms`, it's in every room of its type.
-pub data Entry { name: Name, rooms: Rooms?, open: Season = all_year, evidence: List<Evidence> = [] }
+pub data Entry {
+  name: Name,
+  rooms: Rooms? = none,
+  open: Season = all_year,
+  evidence: List<Evidence> = [],
+}
 
 pub data RoomType { name: Name, rooms: Rooms, facilities: List<Entry> = [] }
 

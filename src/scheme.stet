@@ -86,6 +86,24 @@ pub fn Scheme.new(take criteria: Criteria) -> Scheme {
 
 pub fn Scheme.from_json(source: [u8]) -> Scheme { Scheme.new(json.decode_strict<Criteria>(source)) }
 
+// All that a band and the ones below it ask for, with the highest threshold for each facility.
+pub data Requirements { points: u32, mandatory: Map<Name, Threshold> }
+
+pub fn Scheme.requirements(self, stars: Size) -> Requirements {
+  require stars <= @bands.size
+
+  var all = Requirements { points: 0, mandatory: Map() }
+  for band in @bands[..stars] {
+    all.points = max(all.points, band.points)
+    for standard in band.mandatory {
+      edit percent = all.mandatory.get_or_insert(standard.facility, standard.percent)
+      if standard.percent > percent { percent = standard.percent }
+    }
+  }
+
+  all
+}
+
 fn Criteria.check_standard(self, standard: Standard) {
   facility =
     @facilities.get(standard.facility) else fail Problem.unknown_facility(standard.facility)

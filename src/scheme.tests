@@ -61,3 +61,12 @@ test "numbers out of range, repeated facilities and unprintable names are refuse
   expect changed(`"pool": `, `"lift": `) fails json.Error { .. }
   expect changed("Swimming", each(" ", `a\nb`, `\u001b[2J`)) fails json.Error { .. }
 }
+
+test "a band that asks for less than a lower one still needs all that the lower one does" {
+  strict = `"points": 20, "mandatory": [{"facility": "tv", "percent": 80}]`
+  lenient = `{"facility": "tv", "percent": 50}, {"facility": "lift"}`
+  source = sample.replace(`"points": 0`, strict).replace(`{"facility": "lift"}`, lenient)
+  all = Scheme.from_json(source).requirements(2)
+  expect all.points == 20
+  expect all.mandatory.keys() == ["tv", "lift"] and all.mandatory.values() == [80, 100]
+}
