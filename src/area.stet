@@ -4,6 +4,7 @@ import time
 import ./evidence { Evidence }
 import ./scheme { Facility, Name, Scope }
 import ./season { Season }
+import ./upgrade { Estimate, Step }
 
 pub type Rooms = u32 where it >= 1
 
@@ -69,6 +70,7 @@ pub type Area {
   pub readonly room_type: Name?,
   pub readonly size: Rooms,
   pub readonly listings: List<Listing> = [],
+  pub readonly estimates: List<Estimate>,
 }
   // No room is listed twice for one facility.
   claim every name: Text { rooms_listed(@listings, name) <= @size }
@@ -90,9 +92,17 @@ pub ListedTooOften is Shown {
   }
 }
 
-pub fn Area.whole_hotel() -> Area { Area { room_type: none, size: 1 } }
+pub fn Area.whole_hotel(take estimates: List<Estimate> = []) -> Area {
+  Area { room_type: none, size: 1, estimates }
+}
 
-pub fn Area.of_rooms(take room_type: Name, size: Rooms) -> Area { Area { room_type, size } }
+pub fn Area.of_rooms(
+  take room_type: Name,
+  size: Rooms,
+  take estimates: List<Estimate> = [],
+) -> Area {
+  Area { room_type, size, estimates }
+}
 
 pub fn Area.scope(self) -> Scope {
   if @room_type is none { :hotel } else { :rooms }
@@ -132,4 +142,24 @@ pub fn Area.covered(self, terms: Terms) -> u32 {
   }
 
   covered
+}
+
+// Records a job as done on `day`. It only adds rooms, months or evidence, so it never costs a star.
+pub fn Area.carry_out(edit self, step: Step, day: time.Date) {
+  match step.estimate {
+    :install(job) => @add(Listing {
+      facility: job.facility,
+      rooms: step.new_rooms,
+      open: job.open,
+      evidence: [Evidence { kind: job.evidence, date: day }],
+    })
+    :extend(job) => for edit listing in @listings {
+      if listing.facility == job.facility { listing.open = listing.open.union(job.open) }
+    }
+    :verify(job) => for edit listing in @listings {
+      if listing.facility == job.facility {
+        listing.evidence.push(Evidence { kind: job.evidence, date: day })
+      }
+    }
+  }
 }

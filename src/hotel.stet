@@ -1,10 +1,12 @@
 // A hotel's inventory, and the share of its rooms that each facility covers.
 import json { Json }
+import time
 import ./area { Area, Listing, Rooms, Terms, rooms_counted }
 import ./evidence { Evidence }
 import ./scheme { Name, Scope }
 import ./season { Season, all_year }
 import ./share { Share }
+import ./upgrade { Estimate, Money, Step, Work }
 
 // A facility as the hotel describes it. Without `rooms`, it's in every room of its type.
 pub data Entry {
@@ -14,13 +16,19 @@ pub data Entry {
   evidence: List<Evidence> = [],
 }
 
-pub data RoomType { name: Name, rooms: Rooms, facilities: List<Entry> = [] }
+pub data RoomType {
+  name: Name,
+  rooms: Rooms,
+  facilities: List<Entry> = [],
+  estimates: List<Estimate> = [],
+}
 
 // A hotel as staff write it, before its parts are checked against each other.
 pub data Inventory is Json {
   name: Name,
   open: Season = all_year,
   facilities: List<Entry> = [],
+  estimates: List<Estimate> = [],
   room_types: List<RoomType>,
 }
 
@@ -35,6 +43,8 @@ pub type Problem =
   | too_many_rooms
   | repeated_room_type(Name)
   | rooms_of_hotel_facility(Name)
+  | repeated_estimate(Work, Name)
+  | estimates_too_large
 
 pub Problem is Shown {
   fn text(self) -> Text {
@@ -43,7 +53,9 @@ pub Problem is Shown {
       :too_many_rooms => "the hotel has more than {u32.max_value()} rooms"
       :repeated_room_type(name) => "two room types are called \"{name}\""
       :rooms_of_hotel_facility(name) =>
-        "\"{name}\" is listed for the whole hotel, so it can't have a number of rooms"
+        "\"{name}\" is listed for the whole hotel, so it can't go by rooms"
+      :repeated_estimate(work, name) => "there are two estimates to {work} \"{name}\" in one place"
+      :estimates_too_large => "the estimates add up to more than {Money.units(Int.max_value())}"
     }
   }
 }
@@ -54,14 +66,16 @@ pub fn Hotel.new(inventory: Inventory) -> Hotel {
     fail Problem.rooms_of_hotel_facility(entry.name)
   }
 
-  var areas: List<Area> = [furnished(Area.whole_hotel(), inventory.facilities)]
+  var areas: List<Area> = [furnished(Area.whole_hotel(inventory.estimates), inventory.facilities)]
   var names = Set<Name>(), rooms: u32 = 0
   for room_type in inventory.room_types {
     if not names.add(room_type.name) { fail Problem.repeated_room_type(room_type.name) }
     rooms = rooms.checked_add(room_type.rooms) else fail Problem.too_many_rooms
-    areas.push(furnished(Area.of_rooms(room_type.name, room_type.rooms), room_type.facilities))
+    area = Area.of_rooms(room_type.name, room_type.rooms, room_type.estimates)
+    areas.push(furnished(area, room_type.facilities))
   }
 
+  check_estimates(areas)
   Hotel { name: inventory.name, open: inventory.open, areas }
 }
 
@@ -78,6 +92,41 @@ fn furnished(take area: Area, entries: [Entry]) -> Area {
   }
 
   area
+}
+
+// A plan uses each estimate at most once, so if all of them can be added up, so can any plan.
+fn check_estimates(areas: [Area]) {
+  var total: Money = 0
+  for area in areas {
+    var jobs = Set<(Work, Name)>()
+    for estimate in area.estimates {
+      if not jobs.add((estimate.work(), estimate.facility())) {
+        fail Problem.repeated_estimate(estimate.work(), estimate.facility())
+      }
+
+      if area.scope() == :hotel and estimate is :install(job) and job.per_room > 0 {
+        fail Problem.rooms_of_hotel_facility(job.facility)
+      }
+
+      cost = estimate.cost(area.size) else fail Problem.estimates_too_large
+      total = total.checked_add(cost) else fail Problem.estimates_too_large
+    }
+  }
+}
+
+pub data NoSuchRoomType { name: Name? }
+
+// The hotel as it will be once these steps are carried out on `day`. It fails only for steps that
+// were planned for another inventory.
+pub fn Hotel.after(self, steps: [Step], day: time.Date) -> Hotel {
+  var areas = copy @areas
+  for step in steps {
+    edit area = areas.first_where(area => area.room_type == step.room_type)
+      else fail NoSuchRoomType { name: step.room_type }
+    area.carry_out(step, day)
+  }
+
+  Hotel { name: @name, open: @open, areas }
 }
 
 // All of the hotel's rooms, or 1 for the hotel as a whole.

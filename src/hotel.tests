@@ -1,6 +1,7 @@
 import ./area { ListedTooOften }
-import ./helpers { today }
+import ./helpers { months, today }
 import ./scheme { Facility }
+import ./upgrade { Extend, Install, Verify }
 
 const sample = `
   {
@@ -55,4 +56,54 @@ test "an inventory that would count something twice is refused" {
 
 test "a facility of the whole hotel has no number of rooms" {
   expect changed(`"wifi"`, `"wifi", "rooms": 1`) fails Problem.rooms_of_hotel_facility("wifi")
+}
+
+fn with_estimates(before: Str, estimates: Str) -> Hotel {
+  changed(before, "\"estimates\": [{estimates}], {before}")
+}
+
+const fit_tvs =
+  `{"work": "install", "facility": "tv", "cost": 5, "per_room": 2, "evidence": "photo"}`
+
+test "each job has one estimate, and only a room type's can be per room" {
+  expect with_estimates(`"rooms": 10`, fit_tvs).areas[1].estimates[0].cost(10) == 25
+  expect with_estimates(`"rooms": 10`, "{fit_tvs}, {fit_tvs}") fails Problem.repeated_estimate(
+    :install,
+    "tv",
+  )
+  expect with_estimates(`"room_types"`, fit_tvs) fails Problem.rooms_of_hotel_facility("tv")
+}
+
+test "costs can't be negative, or too large to add up" {
+  expect with_estimates(`"rooms": 10`, fit_tvs.replace("5", each("-5", "0.001"))) fails json.Error {
+    ..,
+  }
+
+  expect with_estimates(
+    `"rooms": 10`,
+    fit_tvs.replace("2", "10000000000000000"),
+  ) fails Problem.estimates_too_large
+
+  dear = fit_tvs.replace("5", "50000000000000000")
+  expect with_estimates(
+    `"rooms": 10`,
+    "{dear}, {dear.replace("tv", "safe")}",
+  ) fails Problem.estimates_too_large
+}
+
+test "an installation covers just its rooms, and only those that are free" {
+  hotel = Hotel.from_json(sample)
+  tvs = Estimate.install(Install { facility: "tv", cost: 5, per_room: 2, evidence: :photo })
+  expect hotel.after([Step.new("Double", tvs, 10)], today).share_of("tv", :rooms).covered == 32
+  expect hotel.after([Step.new("Double", tvs, 11)], today) fails ListedTooOften { .. }
+  expect hotel.after([Step.new("Twin", tvs, 1)], today) fails NoSuchRoomType { name: "Twin" }
+}
+
+test "a facility may need both a longer season and evidence" {
+  hotel = changed(`{"name": "wifi"`, `{"name": "spa", "open": "apr-jul"}, {"name": "wifi"`)
+  extend = Step.new(none, :extend(Extend { facility: "spa", cost: 1, open: months("aug-oct") }))
+  verify = Step.new(none, :verify(Verify { facility: "spa", cost: 1, evidence: :photo }))
+  expect hotel.after([extend], today).share_of("spa", :hotel).covered == 0
+  expect hotel.after([verify], today).share_of("spa", :hotel).covered == 0
+  expect hotel.after([extend, verify], today).share_of("spa", :hotel).covered == 1
 }
