@@ -1,0 +1,93 @@
+// The search for the cheapest way to reach a goal, by taking one option from each of several sets.
+// The planner uses it to gather rooms, and then to gather points.
+import ./upgrade { Money, Step }
+
+// The cheapest plan is the best. A tie goes to the one with fewer jobs, and then fewer rooms, so
+// that work isn't proposed just because it's free.
+pub data Effort { cost: Money = 0, jobs: Int = 0, rooms: Int = 0 }
+
+pub Effort is Ordered
+
+pub fn Effort.plus(self, other: Effort) -> Effort {
+  Effort { cost: @cost + other.cost, jobs: @jobs + other.jobs, rooms: @rooms + other.rooms }
+}
+
+// The search joins far more bundles than it keeps, so they share their steps.
+type Tree = leaf(List<Step>) | join(Frozen<Tree>, Frozen<Tree>)
+
+// Some steps, and the rooms or points that they gain.
+pub type Bundle { pub gain: Int, pub readonly effort: Effort, tree: Frozen<Tree> }
+
+pub fn Bundle.of(take steps: List<Step>, gain: Int) -> Bundle {
+  effort = Effort {
+    cost: steps.sum(step => Money(step.cost)),
+    jobs: steps.size,
+    rooms: steps.sum(step => Int(step.new_rooms)),
+  }
+
+  Bundle { gain, effort, tree: Frozen.of(:leaf(steps)) }
+}
+
+pub fn Bundle.empty() -> Bundle { Bundle.of([], 0) }
+
+pub fn Bundle.plus(self, other: Bundle) -> Bundle {
+  Bundle {
+    gain: @gain + other.gain,
+    effort: @effort.plus(other.effort),
+    tree: Frozen.of(:join(@tree, other.tree)),
+  }
+}
+
+// In the order in which they were added.
+pub fn Bundle.steps(self) -> List<Step> {
+  var steps = List<Step>(), pending: List<Frozen<Tree>> = [@tree]
+  while pending.pop() is some(tree) {
+    match tree {
+      :leaf(some_steps) => steps.extend(some_steps)
+      :join(first, second) => pending.append([second, first])
+    }
+  }
+
+  steps
+}
+
+// The bundles that are worth keeping so far: any other gains no more, for no less effort. Gain
+// beyond the goal is worth nothing, so there are at most `goal + 1` of them.
+pub type Frontier {
+  pub readonly goal: Int,
+  pub readonly bundles: List<Bundle>,  // from the most gain and effort to the least
+}
+
+pub fn Frontier.start(goal: Int) -> Frontier { Frontier { goal, bundles: [Bundle.empty()] } }
+
+data Pairing { lacking: Int, effort: Effort, bundle: Size, option: Size }
+
+// Adds exactly one of the options to each bundle.
+pub fn Frontier.choosing(self, options: [Bundle]) -> Frontier {
+  var pairings = List<Pairing>()
+  for option_at, option in options {
+    for bundle_at, bundle in @bundles {
+      pairings.push(Pairing {
+        lacking: max(@goal - bundle.gain - option.gain, 0),
+        effort: bundle.effort.plus(option.effort),
+        bundle: bundle_at,
+        option: option_at,
+      })
+    }
+  }
+
+  pairings.sort_by(pairing => (pairing.lacking, pairing.effort))
+  var bundles = List<Bundle>()
+  for pairing in pairings {
+    if bundles.last() is some(kept) and kept.effort <= pairing.effort { continue }
+    bundles.push(@bundles[pairing.bundle].plus(options[pairing.option]))
+  }
+
+  Frontier { goal: @goal, bundles }
+}
+
+// The easiest bundle that reaches the goal, if any does.
+pub fn Frontier.winner(self) -> Bundle? {
+  best = try @bundles.first()
+  if best.gain >= @goal { best } else { none }
+}
