@@ -144,6 +144,16 @@ pub fn Area.covered(self, terms: Terms) -> u32 {
   covered
 }
 
+// A copy with just one facility's listings and estimates, which is cheap to try jobs on.
+pub fn Area.only(self, facility: Name) -> Area {
+  Area {
+    room_type: @room_type,
+    size: @size,
+    listings: @listings.filter(listing => listing.facility == facility),
+    estimates: @estimates.filter(estimate => estimate.facility() == facility),
+  }
+}
+
 // Records a job as done on `day`. It only adds rooms, months or evidence, so it never costs a star.
 pub fn Area.carry_out(edit self, step: Step, day: time.Date) {
   match step.estimate {

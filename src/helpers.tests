@@ -1,10 +1,11 @@
 // What the tests of several modules share.
 import time
 import ./area { Rooms }
-import ./evidence { Evidence }
+import ./evidence { Evidence, Kind }
 import ./hotel { Entry, Inventory, RoomType }
 import ./scheme { Name, Scheme }
 import ./season { Season }
+import ./upgrade { Cost, Estimate, Install, Step, Verify }
 
 pub fn date(text: Str) -> time.Date { time.Date.read(text) else panic("not a date") }
 
@@ -61,4 +62,27 @@ pub fn inn(facilities: [Name], tvs: u32 = 0) -> Inventory {
     facilities: facilities.map(name => inspected(name)),
     room_types: [doubles],
   }
+}
+
+pub fn install(
+  take facility: Name,
+  cost: Cost,
+  per_room: Cost = 0,
+  evidence: Kind = :inspection,
+) -> Estimate {
+  :install(Install { facility, cost, per_room, evidence })
+}
+
+pub fn verify(take facility: Name, cost: Cost, evidence: Kind = :inspection) -> Estimate {
+  :verify(Verify { facility, cost, evidence })
+}
+
+// Such as "install tv 5 Double, verify lift".
+pub fn summary(steps: [Step]) -> Text {
+  steps
+    .map(step => {
+      rooms = if step.room_type is some(name) { " {step.new_rooms} {name}" } else { "" }
+      "{step.estimate.work()} {step.estimate.facility()}{rooms}"
+    })
+    .join(", ")
 }
