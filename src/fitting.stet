@@ -42,8 +42,8 @@ fn cheapest_among(sites: [Site], others: Frontier) -> Bundle? {
   if sites.size <= 1 { return (try sites.first()).finish(others) }
   (left, right) = (sites[..sites.size / 2], sites[sites.size / 2..])
   easier(
-    cheapest_among(left, with_all_or_none(others, right)),
-    cheapest_among(right, with_all_or_none(others, left)),
+    cheapest_among(left, with_all_or_none(copy others, right)),
+    cheapest_among(right, with_all_or_none(copy others, left)),
   )
 }
 
@@ -73,7 +73,7 @@ fn Site.new(area: Area, terms: Terms) -> Site {
   free_rooms = area.rooms_without(terms.name)
   var ways = List<Way>()
   for repairs in repair_sets {
-    repaired = covered_after(area, repairs, terms)
+    repaired = covered_after(copy area, repairs, terms)
     var way = Way {
       repairs: Bundle.of(repairs, repaired - area.covered(terms)),
       installation: none,
@@ -81,7 +81,7 @@ fn Site.new(area: Area, terms: Terms) -> Site {
 
     if free_rooms > 0 and area.estimates.first_where(job => job is :install(_)) is some(job) {
       trial: List<Step> = [Step.new(area.room_type, job, 1)]
-      if covered_after(area, trial + repairs, terms) > repaired { way.installation = job }
+      if covered_after(copy area, trial + repairs, terms) > repaired { way.installation = job }
     }
 
     ways.push(way)
