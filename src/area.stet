@@ -173,3 +173,7 @@ pub fn Area.carry_out(edit self, step: Step, day: time.Date) {
     }
   }
 }
+
+pub fn Area.forget_evidence_after(edit self, day: time.Date) {
+  for edit listing in @listings { listing.evidence.retain(item => item.date <= day) }
+}

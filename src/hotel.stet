@@ -129,6 +129,12 @@ pub fn Hotel.after(self, steps: [Step], day: time.Date) -> Hotel {
   Hotel { name: @name, open: @open, areas }
 }
 
+// The hotel without any evidence that's dated after `day`.
+pub fn Hotel.as_known_on(take self, day: time.Date) -> Hotel {
+  for edit area in @areas { area.forget_evidence_after(day) }
+  self
+}
+
 // All of the hotel's rooms, or 1 for the hotel as a whole.
 pub spec fn total_rooms(hotel: Hotel, scope: Scope) -> Int {
   hotel.areas.sum(area => if area.scope() == scope { Int(area.size) } else { 0 })

@@ -7,8 +7,12 @@ import ./route { cheapest_route }
 import ./scheme { Scheme }
 import ./upgrade { Cost, Money, Step }
 
-// `stars` is the band that the hotel will have, which may be beyond the next one.
-pub data Plan { stars: Size, cost: Money, steps: List<Step> }
+pub data Plan {
+  stars: Size,             // The band that the hotel will have, which may be beyond the next one.
+  holds_until: time.Date,  // After this day, evidence that the band rests on has expired.
+  cost: Money,
+  steps: List<Step>,
+}
 
 pub type Proposal =
   | top_band
@@ -45,12 +49,28 @@ pub fn propose(scheme: Scheme, hotel: Hotel, day: time.Date, budget: Cost? = non
   stars = Rating { scheme, hotel: upgraded, day }.stars()
   if stars < next { panic("the route doesn't reach its band") }
 
-  plan = Plan { stars, cost: steps.sum(step => Money(step.cost)), steps }
+  holds_until = last_day_with(stars, scheme, upgraded.as_known_on(day), day)
+  plan = Plan { stars, holds_until, cost: steps.sum(step => Money(step.cost)), steps }
   if budget is some(limit) and plan.cost > limit { :over_budget(plan) } else { :affordable(plan) }
 }
 
 fn carried_out(hotel: Hotel, steps: [Step], day: time.Date) -> Hotel {
   hotel.after(steps, day) catch _ { panic("the steps were planned for this hotel") }
+}
+
+// The hotel has these stars on `from`, and no evidence from later. So its band can only fall, and
+// the day on which it does can be found by halving.
+fn last_day_with(stars: Size, scheme: Scheme, hotel: Hotel, from: time.Date) -> time.Date {
+  last_date = time.Date { year: 9999, month: 12, day: 31 }
+  var kept = Int(from.day_number())
+  var lost = min(kept + scheme.evidence_valid_days, last_date.day_number()) + 1
+  while lost - kept > 1 {
+    middle = kept + (lost - kept) / 2
+    rating = Rating { scheme, hotel, day: time.Date.from_day_number(middle) }
+    if rating.stars() >= stars { kept = middle } else { lost = middle }
+  }
+
+  time.Date.from_day_number(kept)
 }
 
 fn every_job(hotel: Hotel) -> List<Step> {

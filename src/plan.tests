@@ -1,4 +1,5 @@
-import ./helpers { inn, install, small_scheme, summary, today }
+import ./evidence { Evidence }
+import ./helpers { date, inn, install, small_scheme, summary, today }
 import ./hotel { Inventory }
 
 fn proposed(inventory: Inventory, budget: Cost? = none) -> Proposal {
@@ -34,4 +35,34 @@ test "a band that's out of reach says what the estimates leave missing" {
 
   expect left.stars == 3 and left.points_short == 7
   expect left.missing.map(gap => gap.facility) == ["lift"]
+}
+
+// When the promise ends, if the reception has photos from these days.
+fn promise_ends(photo_days: [Str], sauna_day: Str = "2027-01-07") -> time.Date {
+  var inventory = Inventory {
+    ..needs_a_lift(),
+    facilities: inn(["reception", "indoor pool", "sauna"]).facilities,
+  }
+
+  inventory.facilities[0].evidence =
+    photo_days.map(day => Evidence { kind: :photo, date: date(day) })
+  inventory.facilities[2].evidence[0].date = date(sauna_day)
+  :affordable(plan) = proposed(inventory) else panic("there's an estimate for the lift")
+  plan.holds_until
+}
+
+test "a promise holds until evidence that it needs expires" {
+  expect promise_ends(["2026-01-07"]) == today
+  expect promise_ends(["2026-01-07", "2026-03-01"]) == date("2027-03-01")
+  expect promise_ends(["2027-01-07"], sauna_day: "2026-02-01") == date("2028-01-07")
+}
+
+test "evidence that's dated in the future doesn't lengthen a promise" {
+  expect promise_ends(["2026-02-01", "2027-03-01"]) == date("2027-02-01")
+}
+
+test "a promise can run to the end of the calendar" {
+  hotel = Hotel.new(Inventory { ..inn([]), estimates: [install("reception", 1)] })
+  expect propose(small_scheme(), hotel, date("9999-12-30")) is :affordable(plan)
+    and plan.holds_until == date("9999-12-31")
 }
