@@ -1,5 +1,8 @@
+import random
 import ./helpers { inn, inspected, months, small_scheme, today }
 import ./hotel { Entry, Inventory }
+import ./model
+import ./samples { some_criteria, some_hotel }
 
 fn assessed(inventory: Inventory) -> Assessment {
   assess(small_scheme(), Hotel.new(inventory), today)
@@ -44,4 +47,15 @@ test "each generous description is listed, with why it earns nothing" {
     "sauna [out_of_season]",
     "reception [wrong_scope]",
   ]
+}
+
+test "stars and points match the model" (seed: u64) {
+  var rng = random.new(seed)
+  criteria = some_criteria(edit rng)
+  inventory = some_hotel(edit rng, criteria, 0)
+  result = assess(Scheme.new(criteria), Hotel.new(inventory), today)
+  expect result.stars == model.stars(criteria, inventory, today)
+  expect result.points == model.points(criteria, inventory, today)
+  expect result.points == result.scores.sum(score => Int(score.award.points))
+  if result.next_band is some(next) { expect next.points_short > 0 or not next.missing.is_empty() }
 }

@@ -1,6 +1,10 @@
+import random
 import ./evidence { Evidence }
 import ./helpers { date, inn, install, small_scheme, summary, today }
 import ./hotel { Inventory }
+import ./model { Job }
+import ./samples { some_criteria, some_hotel }
+import ./scheme { Criteria }
 
 fn proposed(inventory: Inventory, budget: Cost? = none) -> Proposal {
   propose(small_scheme(), Hotel.new(inventory), today, budget)
@@ -65,4 +69,59 @@ test "a promise can run to the end of the calendar" {
   hotel = Hotel.new(Inventory { ..inn([]), estimates: [install("reception", 1)] })
   expect propose(small_scheme(), hotel, date("9999-12-30")) is :affordable(plan)
     and plan.holds_until == date("9999-12-31")
+}
+
+// Checks a proposal for a random hotel against the model, and says what kind it was.
+fn check_against_model(seed: u64) -> Text {
+  var rng = random.new(seed)
+  criteria = some_criteria(edit rng)
+  inventory = some_hotel(edit rng, criteria, 10)
+  next = model.stars(criteria, inventory, today) + 1
+  proposal = propose(Scheme.new(criteria), Hotel.new(inventory), today)
+  expect (proposal is :top_band) == (next > criteria.bands.size)
+  if proposal is :top_band { return "top band" }
+
+  least = model.least_effort(criteria, inventory, today, next, model.possible_jobs(inventory))
+  if proposal is :out_of_reach(left) {
+    expect least is none
+    expect left.stars == next and (left.points_short > 0 or not left.missing.is_empty())
+    return "out of reach"
+  }
+
+  :affordable(plan) = proposal else panic("there's no budget")
+  jobs = plan.steps.map(step => Job {
+    room_type: step.room_type,
+    estimate: step.estimate,
+    new_rooms: step.new_rooms,
+  })
+
+  expect least == (plan.cost.units, jobs.size, jobs.sum(job => Int(job.new_rooms)))
+  expect plan.cost.units == jobs.sum(job => model.cents(job))
+  check_promise(criteria, inventory, plan, jobs)
+  if jobs.size > 2 { "long plan" } else { "short plan" }
+}
+
+// Whenever the work is done and the hotel is assessed, up to the plan's last day, it has its stars.
+fn check_promise(criteria: Criteria, inventory: Inventory, plan: Plan, jobs: [Job]) {
+  expect plan.holds_until >= today
+  for work_day in today.through(plan.holds_until) {
+    var upgraded = copy inventory
+    for job in jobs { upgraded = model.after(upgraded, job, work_day) }
+    _ = Hotel.new(upgraded)
+    if work_day == today { expect model.stars(criteria, upgraded, today) == plan.stars }
+    for day in work_day.through(plan.holds_until) {
+      expect model.stars(criteria, upgraded, day) >= plan.stars
+    }
+  }
+}
+
+test "a plan is the cheapest there is, and keeps its promise" (seed: u64) {
+  _ = check_against_model(seed)
+}
+
+test "the random hotels get every kind of proposal, and each matches the model" {
+  set_time_limit(120s)
+  var kinds = Map<Text, Int>()
+  for seed in 0..2000 { kinds.increment(check_against_model(u64(seed))) }
+  expect kinds.size == 4 and kinds.values().all(count => count >= 50)
 }
