@@ -22,3 +22,14 @@ Missing for 3 stars
   lift    mandatory
   safe    mandatory in 21 rooms (50%), and counts in 0
   points  17 more
+
+Plan for 3 stars, at 14,939.50
+  9,000.00  extend restaurant to cover apr-oct
+  3,160.00  install tv in 11 Single rooms, with evidence by photo
+    735.00  install kettle in 30 Double rooms, with evidence by photo
+    269.50  install kettle in 11 Single rooms, with evidence by photo
+  1,045.00  install safe in 11 Single rooms, with evidence by document
+    240.00  install safe in 2 Double rooms, with evidence by document
+     40.00  verify safe in the Double rooms by document
+    450.00  verify lift by inspection
+  This earns 3 stars until 2027-09-30, after which evidence has to be renewed.

@@ -3,19 +3,23 @@ import cli
 import io
 import system
 import time
-import ./assessment { assess }
 import ./hotel { Hotel }
 import ./report
+import ./review { review }
 import ./scheme { Scheme }
+import ./upgrade { Cost }
 
-// Awards a hotel its star band.
+// Awards a hotel its star band, and proposes the cheapest route to the next star.
 data Options {
   scheme: cli.File,  // the criteria for each band, as JSON
   hotel: cli.File,   // the hotel's inventory, as JSON
   day: time.Date?,   // the day to assess it on, which is otherwise today in UTC
+  budget: Cost?,     // the most that the hotel can spend
 }
 
-Options is cli.Cli { scheme as "SCHEME", hotel as "HOTEL", day as "--on DATE" }
+Options is cli.Cli {
+  scheme as "SCHEME", hotel as "HOTEL", day as "--on DATE", budget as "--budget AMOUNT"
+}
 
 // Each case holds the message for the user.
 type Failure = invalid_input(Text) | read_failed(Text) | write_failed(Text)
@@ -31,7 +35,7 @@ fn run(options: Options) {
   hotel = Hotel.from_json(hotel_source) catch e { fail Failure.invalid_input("hotel: {e}") }
   day = options.day else time.date(Clock.now())
 
-  output = report.assessment_text(assess(scheme, hotel, day))
+  output = report.review_text(review(scheme, hotel, day, options.budget))
   io.with_stdout(add => add(output)) catch e {
     fail Failure.write_failed("the output is incomplete: {e.text()}")
   }

@@ -16,6 +16,51 @@ test "the example's report" with scenarios {
   })
 }
 
+fn report_for(hotel: Str, options: Str = "") -> Text {
+  write_file("changed", hotel)
+  result = run_command("scheme changed --on 2027-01-07 {options}")
+  expect result.exit_code == 0 and result.stderr == ""
+  result.stdout
+}
+
+test "a plan that's over budget is shown, but not as a proposal" with scenarios {
+  with_tool(() => {
+    expect report_for(seaview_source, "--budget 14939.50") == seaview_report
+    refusal =
+      "No plan is affordable. The cheapest for 3 stars costs 14,939.50, which is 0.01 over budget"
+    expect report_for(seaview_source, "--budget 14939.49")
+      == seaview_report.replace("Plan for 3 stars, at 14,939.50", refusal)
+  })
+}
+
+test "with no route, the report says what's missing and which estimates were no use"
+    with scenarios {
+  with_tool(() => {
+    ending = """
+      No plan reaches 3 stars. After all the estimated work, this would be missing
+        lift  mandatory
+
+      Estimates that can't be used
+        verify elevator  the scheme doesn't know it
+
+      """
+
+    misnamed = seaview_source.replace(`"facility": "lift"`, `"facility": "elevator"`)
+    expect report_for(misnamed).ends_with(ending)
+  })
+}
+
+test "a hotel with the top band gets no plan" with scenarios {
+  with_tool(() => {
+    write_file(
+      "scheme",
+      `{"evidence_valid_days": 0, "facilities": {}, "bands": [{"stars": 1, "points": 0}]}`,
+    )
+    expect report_for(`{"name": "Hut", "room_types": [{"name": "Bunk", "rooms": 1}]}`)
+      == "Hut: 1 star with 0 points on 2027-01-07\n\nThis is the top band.\n"
+  })
+}
+
 test "without --on, the hotel is assessed today" with scenarios {
   with_tool(() => {
     expect run_command("scheme hotel") == run_command("scheme hotel --on {time.date(Clock.now())}")
@@ -45,6 +90,7 @@ test "a missing file or a wrong option exits with 2" with scenarios {
       == CommandResult { exit_code: 2, stderr: "stars: \"x\": no such file or folder\n" }
     expect run_command("scheme").exit_code == 2
     expect run_command("scheme hotel --on 2027-02-30").exit_code == 2
+    expect run_command("scheme hotel --budget {each("-1", "1.005", "lots")}").exit_code == 2
   })
 }
 

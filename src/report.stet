@@ -1,10 +1,20 @@
-// Assessments as text, for listing staff to read.
+// Reviews as text, for listing staff to read.
 import unicode
 import ./assessment { Assessment, Gap, NotCounted, Score, Shortfall }
+import ./plan { Plan }
+import ./review { Review, Unusable }
 import ./scheme { Name }
+import ./season { Season, all_year }
 import ./share { Percent, Share }
+import ./upgrade { Money, Step }
 
-pub fn assessment_text(assessment: Assessment) -> Text {
+pub fn review_text(review: Review) -> Text {
+  assessment_text(review.assessment)
+    + proposal_text(review)
+    + section("Estimates that can't be used", review.unusable_estimates.map(unusable_row))
+}
+
+fn assessment_text(assessment: Assessment) -> Text {
   earned = "{stars(assessment.stars)} with {assessment.points.with_noun("point")}"
   var text = "{assessment.hotel}: {earned} on {assessment.day}\n"
   text += section("Points", assessment.scores.map(score_row))
@@ -13,19 +23,59 @@ pub fn assessment_text(assessment: Assessment) -> Text {
     share_text(item.share),
   ]))
   text += section("Not counted", assessment.not_counted.map(not_counted_row))
-  text += match assessment.next_band {
-    some(next) => section("Missing for {stars(next.stars)}", shortfall_rows(next))
-    none => "\nThis is the top band.\n"
+  if assessment.next_band is some(next) {
+    text += section("Missing for {stars(next.stars)}", shortfall_rows(next))
   }
 
   text
 }
 
+fn proposal_text(review: Review) -> Text {
+  match review.proposal {
+    :top_band => "\nThis is the top band.\n"
+    :affordable(plan) => plan_text("Plan for {stars(plan.stars)}, at {money(plan.cost)}", plan)
+    :over_budget(plan) => {
+      excess = plan.cost - (review.budget else panic("only a budget can be exceeded"))
+      cheapest = "The cheapest for {stars(plan.stars)} costs {money(plan.cost)}"
+      plan_text("No plan is affordable. {cheapest}, which is {money(excess)} over budget", plan)
+    }
+    :out_of_reach(left) => section(
+      "No plan reaches {stars(left.stars)}. After all the estimated work, this would be missing",
+      shortfall_rows(left),
+    )
+  }
+}
+
+fn plan_text(heading: Str, plan: Plan) -> Text {
+  section(heading, plan.steps.map(step => [money(step.cost), step_text(step)]), [:right])
+    + "  This earns {stars(plan.stars)} until {plan.holds_until}, after which evidence has to be renewed.\n"
+}
+
+fn step_text(step: Step) -> Text {
+  match step.estimate {
+    :install(job) => {
+      what = facility_text(job.facility, step.room_type, step.new_rooms)
+      season = if job.open == all_year { "" } else { ", open {job.open}" }
+      "install {what}{season}, with evidence by {job.evidence}"
+    }
+    :extend(job) => "extend {place_text(job.facility, step.room_type)} to {season_text(job.open)}"
+    :verify(job) => "verify {place_text(job.facility, step.room_type)} by {job.evidence}"
+  }
+}
+
+fn season_text(season: Season) -> Text {
+  if season == all_year { "the hotel's whole season" } else { "cover {season}" }
+}
+
+fn unusable_row(item: Unusable) -> List<Text> {
+  ["{item.work} {place_text(item.facility, item.room_type)}", item.reason.explanation]
+}
+
 // A heading and an indented table, or nothing if there are no rows.
-fn section(heading: Str, rows: [List<Text>]) -> Text {
+fn section(heading: Str, rows: [List<Text>], alignments: [unicode.Align] = []) -> Text {
   if rows.is_empty() { return "" }
   var text = "\n{heading}\n"
-  for line in unicode.format_table(rows, []).lines() { text += "  {line}\n" }
+  for line in unicode.format_table(rows, alignments).lines() { text += "  {line}\n" }
   text
 }
 
@@ -56,6 +106,13 @@ fn facility_text(facility: Name, room_type: Name?, rooms: Int) -> Text {
   name = room_type else return facility
   "{facility} in {rooms.with_noun("{name} room")}"
 }
+
+fn place_text(facility: Name, room_type: Name?) -> Text {
+  name = room_type else return facility
+  "{facility} in the {name} rooms"
+}
+
+fn money(amount: Money) -> Text { amount.text().with_commas() }
 
 fn share_text(share: Share) -> Text {
   rooms = "{Int(share.covered).with_commas()} of {Int(share.total).with_noun("room")}"
