@@ -1,6 +1,7 @@
 // The command that drives the library. This is the only module that reads or writes anything.
 import cli
 import io
+import json
 import system
 import time
 import ./hotel { Hotel }
@@ -15,10 +16,15 @@ data Options {
   hotel: cli.File,   // the hotel's inventory, as JSON
   day: time.Date?,   // the day to assess it on, which is otherwise today in UTC
   budget: Cost?,     // the most that the hotel can spend
+  as_json: Bool,     // print the review as JSON
 }
 
 Options is cli.Cli {
-  scheme as "SCHEME", hotel as "HOTEL", day as "--on DATE", budget as "--budget AMOUNT"
+  scheme as "SCHEME"
+  hotel as "HOTEL"
+  day as "--on DATE"
+  budget as "--budget AMOUNT"
+  as_json as "--json"
 }
 
 // Each case holds the message for the user.
@@ -35,7 +41,8 @@ fn run(options: Options) {
   hotel = Hotel.from_json(hotel_source) catch e { fail Failure.invalid_input("hotel: {e}") }
   day = options.day else time.date(Clock.now())
 
-  output = report.review_text(review(scheme, hotel, day, options.budget))
+  result = review(scheme, hotel, day, options.budget)
+  output = if options.as_json { json.encode(result) + "\n" } else { report.review_text(result) }
   io.with_stdout(add => add(output)) catch e {
     fail Failure.write_failed("the output is incomplete: {e.text()}")
   }

@@ -61,6 +61,23 @@ test "a hotel with the top band gets no plan" with scenarios {
   })
 }
 
+test "--json prints the same review for programs to read" with scenarios {
+  with_tool(() => {
+    printed = json.parse(report_for(seaview_source, "--json --budget 100"))
+    expect printed.at("assessment").at("stars").int() == 2
+    expect printed.at("assessment").at("not_counted").item(0).at("flaws").json()
+      == `["out_of_season"]`
+
+    proposal = printed.at("proposal")
+    expect proposal.at("outcome").text() == "over_budget"
+    expect proposal.at("cost").json() == "14939.50"
+    expect proposal.at("holds_until").text() == "2027-09-30"
+    tvs = `{"work":"install","facility":"tv","cost":300.00,"per_room":260.00,"open":"jan-dec","evidence":"photo"}`
+    expect proposal.at("steps").item(1).json()
+      == `{"room_type":"Single","estimate":` + tvs + `,"new_rooms":11,"cost":3160.00}`
+  })
+}
+
 test "without --on, the hotel is assessed today" with scenarios {
   with_tool(() => {
     expect run_command("scheme hotel") == run_command("scheme hotel --on {time.date(Clock.now())}")

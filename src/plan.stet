@@ -1,4 +1,5 @@
 // What's proposed to a hotel that wants its next star.
+import json { Json }
 import time
 import ./assessment { Shortfall, shortfall }
 import ./hotel { Hotel }
@@ -19,6 +20,8 @@ pub type Proposal =
   | affordable(Plan)
   | over_budget(Plan)        // Even this, the cheapest plan, costs too much.
   | out_of_reach(Shortfall)  // This would still be missing after every job that has an estimate.
+
+pub Proposal is Json { tag = :member("outcome") }
 
 // With no budget, any plan is affordable.
 pub fn propose(scheme: Scheme, hotel: Hotel, day: time.Date, budget: Cost? = none) -> Proposal {

@@ -1,4 +1,5 @@
 // The library's front door: a hotel's band and its route to the next star, in one call.
+import json { Json }
 import time
 import ./area { Area }
 import ./assessment { Assessment, assess }
@@ -13,6 +14,8 @@ pub data Review {
   proposal: Proposal,
   unusable_estimates: List<Unusable>,
 }
+
+pub Review is Json
 
 // An estimate that no plan can use. It's reported, since a slip in one hides a cheaper route.
 pub data Unusable { work: Work, facility: Name, room_type: Name?, reason: Reason }

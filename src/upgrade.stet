@@ -80,6 +80,8 @@ pub type Step {
 } where (estimate is :install(_)) == (new_rooms > 0)
   claim @cost.units == price(@estimate, @new_rooms)
 
+pub Step is Json
+
 pub fn Step.new(take room_type: Name?, take estimate: Estimate, new_rooms: u32 = 0) -> Step {
   cost = estimate.cost(new_rooms) else panic("a hotel's estimates were added up when it was read")
   Step { room_type, estimate, new_rooms, cost }
