@@ -60,30 +60,43 @@ pub type Frontier {
 
 pub fn Frontier.start(goal: Int) -> Frontier { Frontier { goal, bundles: [Bundle.empty()] } }
 
+// One of a frontier's bundles with one option, by their positions. Most are never built.
 data Pairing { lacking: Int, effort: Effort, bundle: Size, option: Size }
 
-// Adds exactly one of the options to each bundle.
-pub fn Frontier.choosing(self, options: [Bundle]) -> Frontier {
+// Adds exactly one of the options to each bundle. `gain_to_come` is the most that later choices
+// could add, so a bundle that lacks more than that is dropped.
+pub fn Frontier.choosing(self, options: [Bundle], gain_to_come: Int = Int.max_value()) -> Frontier {
   var pairings = List<Pairing>()
   for option_at, option in options {
+    var merged = List<Pairing>(), next = 0
     for bundle_at, bundle in @bundles {
-      pairings.push(Pairing {
-        lacking: max(@goal - bundle.gain - option.gain, 0),
-        effort: bundle.effort.plus(option.effort),
-        bundle: bundle_at,
-        option: option_at,
-      })
+      lacking = max(@goal - bundle.gain - option.gain, 0)
+      if lacking > gain_to_come { break }
+      while next < pairings.size and pairings[next].lacking <= lacking {
+        keep_if_easier(edit merged, pairings[next])
+        next += 1
+      }
+
+      effort = bundle.effort.plus(option.effort)
+      keep_if_easier(edit merged, Pairing { lacking, effort, bundle: bundle_at, option: option_at })
     }
+
+    for pairing in pairings[next..] { keep_if_easier(edit merged, pairing) }
+    pairings = merged
   }
 
-  pairings.sort_by(pairing => (pairing.lacking, pairing.effort))
-  var bundles = List<Bundle>()
-  for pairing in pairings {
-    if bundles.last() is some(kept) and kept.effort <= pairing.effort { continue }
-    bundles.push(@bundles[pairing.bundle].plus(options[pairing.option]))
-  }
-
+  bundles = pairings.map(pairing => @bundles[pairing.bundle].plus(options[pairing.option]))
   Frontier { goal: @goal, bundles }
+}
+
+// Pairings arrive in order of what they lack, so one has to be easier than the last to be of use.
+fn keep_if_easier(edit kept: List<Pairing>, pairing: Pairing) {
+  if kept.last() is some(last) {
+    if last.effort <= pairing.effort { return }
+    if last.lacking == pairing.lacking { _ = kept.pop() }
+  }
+
+  kept.push(pairing)
 }
 
 // The easiest bundle that reaches the goal, if any does.

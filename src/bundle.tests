@@ -37,3 +37,9 @@ test "the frontier is no larger than the goal, however many sets there are" {
 
   expect frontier.bundles.size == 51
 }
+
+test "bundles that can't reach the goal with what's to come are dropped" {
+  options = [job("a", 1, 1), job("b", 2, 2), job("c", 3, 3)]
+  expect Frontier.start(5).choosing(options, gain_to_come: 3).bundles.map(bundle => bundle.gain)
+    == [3, 2]
+}

@@ -42,19 +42,28 @@ fn cheapest_among(sites: [Site], others: Frontier) -> Bundle? {
   if sites.size <= 1 { return (try sites.first()).finish(others) }
   (left, right) = (sites[..sites.size / 2], sites[sites.size / 2..])
   easier(
-    cheapest_among(left, with_all_or_none(copy others, right)),
-    cheapest_among(right, with_all_or_none(copy others, left)),
+    cheapest_among(left, with_all_or_none(copy others, right, later: left)),
+    cheapest_among(right, with_all_or_none(copy others, left, later: right)),
   )
 }
 
-fn with_all_or_none(take frontier: Frontier, sites: [Site]) -> Frontier {
+// Adds the choices at `sites`. Those at `later` are still to come.
+fn with_all_or_none(take frontier: Frontier, sites: [Site], later: [Site]) -> Frontier {
+  var gain_to_come = sites.sum(site => site.most_gain()) + later.sum(site => site.most_gain())
   for site in sites {
     var options = site.ways.map(way => way.repairs)
     options.append(site.ways.filter_map(way => site.installing(way, site.free_rooms)))
-    frontier = frontier.choosing(options)
+    gain_to_come -= site.most_gain()
+    frontier = frontier.choosing(options, gain_to_come)
   }
 
   frontier
+}
+
+fn Site.most_gain(self) -> Int {
+  gains =
+    @ways.map(way => way.repairs.gain + if way.installation is none { 0 } else { Int(@free_rooms) })
+  gains.max() else panic("doing nothing is always a way")
 }
 
 fn easier(take best: Bundle?, take other: Bundle?) -> Bundle? {
