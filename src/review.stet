@@ -28,6 +28,9 @@ pub table Reason | explanation: Str {
 }
 
 pub fn review(scheme: Scheme, hotel: Hotel, day: time.Date, budget: Cost? = none) -> Review {
+  claim result.assessment == assess(scheme, hotel, day)
+  claim result.proposal == propose(scheme, hotel, day, budget)
+
   var unusable_estimates = List<Unusable>()
   for area in hotel.areas {
     for estimate in area.estimates {

@@ -59,6 +59,7 @@ pub spec fn price(estimate: Estimate, new_rooms: Int) -> Int {
 
 // None if the price is too large to hold.
 pub fn Estimate.cost(self, new_rooms: u32) -> Cost? {
+  claim (result is none) == (price(self, new_rooms) > Int.max_value())
   claim if result is some(cost) { cost.units == price(self, new_rooms) }
 
   match self {
