@@ -30,7 +30,7 @@ fn counts(criteria: Criteria, hotel: Inventory, entry: Entry, day: time.Date) ->
   })
 }
 
-fn has(
+pub fn has(
   criteria: Criteria,
   hotel: Inventory,
   day: time.Date,

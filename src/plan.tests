@@ -84,7 +84,8 @@ fn check_against_model(seed: u64) -> Text {
   least = model.least_effort(criteria, inventory, today, next, model.possible_jobs(inventory))
   if proposal is :out_of_reach(left) {
     expect least is none
-    expect left.stars == next and (left.points_short > 0 or not left.missing.is_empty())
+    expect left.stars == next
+    check_shortfall(criteria, inventory, left)
     return "out of reach"
   }
 
@@ -99,6 +100,27 @@ fn check_against_model(seed: u64) -> Text {
   expect plan.cost.units == jobs.sum(job => model.cents(job))
   check_promise(criteria, inventory, plan, jobs)
   if jobs.size > 2 { "long plan" } else { "short plan" }
+}
+
+// What's called out of reach is just what's still missing once every job is done.
+fn check_shortfall(criteria: Criteria, inventory: Inventory, left: Shortfall) {
+  var at_best = copy inventory
+  for job in model.possible_jobs(inventory) { at_best = model.after(at_best, job, today) }
+
+  points = model.points(criteria, at_best, today)
+  var points_short = 0, missing = Set<Text>()
+  for band in criteria.bands[..left.stars] {
+    points_short = max(points_short, band.points - points)
+    for item in band.mandatory {
+      if not model.has(criteria, at_best, today, item.facility, item.percent.units) {
+        missing.add(item.facility)
+      }
+    }
+  }
+
+  expect left.points_short == points_short
+  expect left.missing.map(gap => "{gap.facility}").sorted() == missing.keys().sorted()
+  expect points_short > 0 or not missing.is_empty()
 }
 
 // Whenever the work is done and the hotel is assessed, up to the plan's last day, it has its stars.
