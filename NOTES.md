@@ -23,3 +23,25 @@ SPEC.md is a brief, so these were decided here. The owner may want them otherwis
 5. What a hotel can't show evidence for, or doesn't offer while it's open, earns it nothing.
 6. Carrying out the proposed upgrades always earns the band that the plan promises.
 7. A proposed plan is within the budget, and no cheaper one would earn the next star.
+
+## Other rules
+- Names have to match exactly, including their case. A facility never stands in for another, so a
+  hotel whose smart TVs should also count as TVs lists both.
+- A facility that the scheme doesn't know, or that's listed for the hotel but assessed by room (or the
+  reverse), is reported and earns nothing. It doesn't stop the assessment, and nor does an estimate
+  that can't be used.
+- Two listings of a facility in one room type are about different rooms, and are refused if they add
+  up to more rooms than it has. The hotel as a whole can list a facility only once.
+- A hotel that's open for fewer months than a facility's `min_months` needs it in all of them.
+- Evidence that's dated after the day of the assessment doesn't count, or lengthen a promise.
+- A facility can be in only one group, so that it can't earn points twice.
+- A field that isn't known is refused, since a misspelled one could drop a requirement.
+- A plan never installs what the hotel says it already has. It can only verify or extend that.
+- Each room type, and the hotel as a whole, has at most one estimate for each kind of work on a
+  facility. Estimates are independent: there are no bundles or discounts.
+- A facility is extended and verified after any installation, so those jobs cover the new rooms too.
+- Of plans that cost the same, the one with fewer jobs wins, and then the one that fits fewer rooms.
+- A plan aims at the next star, and promises a higher band if the same work earns it.
+- Percents and costs have two decimal places, and all costs are in one currency. A hotel's rooms, a
+  number of points and a number of days each have to fit in 32 bits, and the sum of a hotel's
+  estimates in 63 bits of cents.
