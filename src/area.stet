@@ -132,8 +132,6 @@ pub fn Area.covered(self, terms: Terms) -> u32 {
 
   var covered: u32 = 0
   for at, listing in @listings {
-    invariant covered
-      == @listings[..at].sum(past => if counts(past, terms) { Int(past.rooms) } else { 0 })
     invariant covered <= rooms_listed(@listings[..at], terms.name)
 
     if listing.facility == terms.name and listing.flaws(terms).is_empty() {

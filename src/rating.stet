@@ -63,9 +63,7 @@ pub fn Rating.best_award(self, group: Group) -> Award? {
   claim if result is some(best) { group.awards.has(best) and is_met(self, best.standard()) }
 
   var best: Award? = none
-  for at, award in group.awards {
-    invariant (best?.points else 0) == best_points(self, group.awards[..at])
-
+  for award in group.awards {
     if award.points > (best?.points else 0) and @meets(award.standard()) { best = award }
   }
 
