@@ -16,17 +16,17 @@ fn rank(kind: Kind) -> Int {
   }
 }
 
-fn counts(criteria: Criteria, hotel: Inventory, entry: Entry, day: time.Date) -> Bool {
-  facility = criteria.facilities[entry.name]
+pub fn counts(criteria: Criteria, hotel: Inventory, entry: Entry, day: time.Date) -> Bool {
+  rule = criteria.facilities[entry.name]
   var open = 0, available = 0
   for month, is_open in hotel.open.months {
     if is_open { open += 1 }
     if is_open and entry.open.months[month] { available += 1 }
   }
 
-  available >= min(open, facility.min_months) and entry.evidence.any(item => {
+  available >= min(open, rule.min_months) and entry.evidence.any(item => {
     age = time.days_between(item.date, day)
-    rank(item.kind) >= rank(facility.evidence) and 0 <= age <= criteria.evidence_valid_days
+    rank(item.kind) >= rank(rule.evidence) and 0 <= age <= criteria.evidence_valid_days
   })
 }
 
@@ -76,6 +76,14 @@ pub fn stars(criteria: Criteria, hotel: Inventory, day: time.Date) -> Int {
 }
 
 pub data Job { room_type: Name?, estimate: Estimate, new_rooms: u32 = 0 }
+
+pub fn facility(estimate: Estimate) -> Name {
+  match estimate {
+    :install(work) => work.facility
+    :extend(work) => work.facility
+    :verify(work) => work.facility
+  }
+}
 
 pub fn cents(job: Job) -> Int {
   match job.estimate {

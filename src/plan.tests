@@ -3,8 +3,9 @@ import ./evidence { Evidence }
 import ./helpers { date, inn, install, small_scheme, summary, today }
 import ./hotel { Inventory }
 import ./model { Job }
-import ./samples { some_criteria, some_hotel }
+import ./samples { some_criteria, some_hotel, some_large_case }
 import ./scheme { Criteria }
+import ./table_model
 
 fn proposed(inventory: Inventory, budget: Cost? = none) -> Proposal {
   propose(small_scheme(), Hotel.new(inventory), today, budget)
@@ -71,22 +72,54 @@ test "a promise can run to the end of the calendar" {
     and plan.holds_until == date("9999-12-31")
 }
 
-// Checks a proposal for a random hotel against the model, and says what kind it was.
+// Checks a proposal for a small random hotel against both models, and says what kind it was.
 fn check_against_model(seed: u64) -> Text {
   var rng = random.new(seed)
   criteria = some_criteria(edit rng)
   inventory = some_hotel(edit rng, criteria, 10)
+  proposal = checked_proposal(criteria, inventory, next => {
+    least = model.least_effort(criteria, inventory, today, next, model.possible_jobs(inventory))
+    expect table_model.least_effort(criteria, inventory, today, next) == least
+    least
+  })
+
+  match proposal {
+    :top_band => "top band"
+    :out_of_reach(_) => "out of reach"
+    :affordable(plan) | :over_budget(plan) => if plan.steps.size > 2 {
+      "long plan"
+    } else {
+      "short plan"
+    }
+  }
+}
+
+fn checked_large_proposal(seed: u64) -> Proposal {
+  (criteria, inventory) = some_large_case(seed)
+  checked_proposal(
+    criteria,
+    inventory,
+    next => table_model.least_effort(criteria, inventory, today, next),
+  )
+}
+
+// `least_effort` gives a model's least (cents, jobs, new rooms) for a number of stars.
+fn checked_proposal(
+  criteria: Criteria,
+  inventory: Inventory,
+  least_effort: fn(Int) -> (Int, Int, Int)?,
+) -> Proposal {
   next = model.stars(criteria, inventory, today) + 1
   proposal = propose(Scheme.new(criteria), Hotel.new(inventory), today)
   expect (proposal is :top_band) == (next > criteria.bands.size)
-  if proposal is :top_band { return "top band" }
+  if proposal is :top_band { return proposal }
 
-  least = model.least_effort(criteria, inventory, today, next, model.possible_jobs(inventory))
+  least = least_effort(next)
   if proposal is :out_of_reach(left) {
     expect least is none
     expect left.stars == next
     check_shortfall(criteria, inventory, left)
-    return "out of reach"
+    return proposal
   }
 
   :affordable(plan) = proposal else panic("there's no budget")
@@ -99,7 +132,7 @@ fn check_against_model(seed: u64) -> Text {
   expect least == (plan.cost.units, jobs.size, jobs.sum(job => Int(job.new_rooms)))
   expect plan.cost.units == jobs.sum(job => model.cents(job))
   check_promise(criteria, inventory, plan, jobs)
-  if jobs.size > 2 { "long plan" } else { "short plan" }
+  proposal
 }
 
 // What's called out of reach is just what's still missing once every job is done.
@@ -146,4 +179,24 @@ test "the random hotels get every kind of proposal, and each matches the model" 
   var kinds = Map<Text, Int>()
   for seed in 0..2000 { kinds.increment(check_against_model(u64(seed))) }
   expect kinds.size == 4 and kinds.values().all(count => count >= 50)
+}
+
+test "a plan for a hotel of a real size is the cheapest too" (seed: u64) {
+  set_time_limit(120s)
+  _ = checked_large_proposal(seed)
+}
+
+test "the large random hotels get plans across many room types, and each matches the model" {
+  set_time_limit(120s)
+  var wide = 0, very_wide = 0, out_of_reach = 0
+  for seed in 0..600 {
+    proposal = checked_large_proposal(u64(seed))
+    if proposal is :out_of_reach(_) { out_of_reach += 1 }
+    :affordable(plan) = proposal else continue
+    room_types = Set.of(plan.steps.filter_map(step => step.room_type)).size
+    if room_types > 4 { wide += 1 }
+    if room_types > 32 { very_wide += 1 }
+  }
+
+  expect wide >= 100 and very_wide >= 5 and out_of_reach >= 100
 }
