@@ -41,6 +41,12 @@ pub fn has(
     return hotel.facilities.any(entry => entry.name == name and counts(criteria, hotel, entry, day))
   }
 
+  rooms = rooms_with(criteria, hotel, day, name)
+  rooms.count(has_it => has_it) * 10_000 / rooms.size >= basis_points
+}
+
+// For each room, whether the facility counts there.
+pub fn rooms_with(criteria: Criteria, hotel: Inventory, day: time.Date, name: Name) -> List<Bool> {
   var rooms = List<Bool>()
   for room_type in hotel.room_types {
     end = rooms.size + room_type.rooms
@@ -52,7 +58,7 @@ pub fn has(
     rooms.grow_to(end, false)
   }
 
-  rooms.count(has_it => has_it) * 10_000 / rooms.size >= basis_points
+  rooms
 }
 
 pub fn points(criteria: Criteria, hotel: Inventory, day: time.Date) -> Int {

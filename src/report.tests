@@ -1,11 +1,11 @@
 // These tests read the printed report as a hotel would, and compare what it says with the model.
 import ./evidence { Kind }
 import ./helpers { date, inn, months, small_scheme, today }
-import ./hotel { Hotel, Inventory }
+import ./hotel { Entry, Hotel, Inventory }
 import ./model { Job }
 import ./review { review }
 import ./samples { some_large_case }
-import ./scheme { Criteria, Scheme }
+import ./scheme { Criteria, Scheme, Scope }
 import ./upgrade { Estimate, Extend, Install, Verify }
 
 fn printed(criteria: Criteria, inventory: Inventory) -> Text {
@@ -137,4 +137,116 @@ test "a seasonal installation is printed with its months" {
   report = review_text(review(small_scheme(), Hotel.new(inventory), today))
   expect rows_under(report, "Plan for 3 stars, at 1,200.00")[0]
     == ["1,200.00", "install outdoor pool, open jun-aug, with evidence by photo"]
+}
+
+fn counted(number: Int, noun: Str) -> Text {
+  "{number.with_commas()} {noun}{if number == 1 { "" } else { "s" }}"
+}
+
+fn shown(basis_points: Int) -> Text {
+  hundredths = if basis_points % 100 == 0 { "" } else { ".{(basis_points % 100).zero_pad(2)}" }
+  "{basis_points / 100}{hundredths.trim_suffix("0")}%"
+}
+
+fn expected_scores(criteria: Criteria, hotel: Inventory) -> List<List<Text>> {
+  criteria.groups.filter_map(group => {
+    earned = group.awards.filter(award => {
+      award.points > 0 and model.has(criteria, hotel, today, award.facility, award.percent.units)
+    })
+
+    best = try earned.min_by(award => -Int(award.points))
+    share = if best.percent == 100 { "" } else { " in {shown(best.percent.units)} of rooms" }
+    row: List<Text> = [group.name, "{best.points}", "{best.facility}{share}"]
+    row
+  })
+}
+
+fn expected_coverage(criteria: Criteria, hotel: Inventory) -> List<List<Text>> {
+  var rows = List<List<Text>>()
+  for name, facility in criteria.facilities {
+    if facility.scope == :hotel { continue }
+    rooms = model.rooms_with(criteria, hotel, today, name)
+    covered = rooms.count(has_it => has_it)
+    share = shown(covered * 10_000 / rooms.size)
+    rows.push([name, "{covered.with_commas()} of {counted(rooms.size, "room")} ({share})"])
+  }
+
+  rows
+}
+
+fn expected_not_counted(criteria: Criteria, hotel: Inventory) -> List<Text> {
+  var found = List<Text>()
+  for entry in hotel.facilities {
+    if is_wasted(criteria, hotel, entry, :hotel) { found.push(entry.name) }
+  }
+
+  for room_type in hotel.room_types {
+    for entry in room_type.facilities {
+      rooms = counted(entry.rooms else room_type.rooms, "{room_type.name} room")
+      if is_wasted(criteria, hotel, entry, :rooms) { found.push("{entry.name} in {rooms}") }
+    }
+  }
+
+  found
+}
+
+fn is_wasted(criteria: Criteria, hotel: Inventory, entry: Entry, scope: Scope) -> Bool {
+  criteria.facilities[entry.name].scope != scope or not model.counts(criteria, hotel, entry, today)
+}
+
+// In alphabetical order.
+fn expected_shortfall(criteria: Criteria, hotel: Inventory, goal: Int) -> List<List<Text>> {
+  bands = criteria.bands[..goal]
+  var rows = List<List<Text>>()
+  for name, facility in criteria.facilities {
+    minimums = bands.flat_map(band => band.mandatory).filter(item => item.facility == name)
+    highest = minimums.map(item => item.percent.units).max() else continue
+    if model.has(criteria, hotel, today, name, highest) { continue }
+    if facility.scope == :hotel {
+      rows.push([name, "mandatory"])
+      continue
+    }
+
+    rooms = model.rooms_with(criteria, hotel, today, name)
+    var needed = 0
+    while needed * 10_000 / rooms.size < highest { needed += 1 }
+    covered = rooms.count(has_it => has_it).with_commas()
+    rows.push([
+      name,
+      "mandatory in {counted(needed, "room")} ({shown(highest)}), and counts in {covered}",
+    ])
+  }
+
+  short = (bands.map(band => Int(band.points)).max() else 0) - model.points(criteria, hotel, today)
+  if short > 0 { rows.push(["points", "{short} more"]) }
+  rows.sorted()
+}
+
+fn check_figures(seed: u64) {
+  (criteria, hotel) = some_large_case(seed)
+  report = printed(criteria, hotel)
+  earned = model.stars(criteria, hotel, today)
+  band = if earned == 0 { "no stars" } else { counted(earned, "star") }
+  points = counted(model.points(criteria, hotel, today), "point")
+  expect report.starts_with("Inn: {band} with {points} on 2027-01-07\n")
+  expect rows_under(report, "Points") == expected_scores(criteria, hotel)
+  expect rows_under(report, "Room coverage") == expected_coverage(criteria, hotel)
+  expect rows_under(report, "Not counted").map(row => row[0])
+    == expected_not_counted(criteria, hotel)
+  if earned == criteria.bands.size { return }
+
+  next = counted(earned + 1, "star")
+  expect rows_under(report, "Missing for {next}").sorted()
+    == expected_shortfall(criteria, hotel, earned + 1)
+  if report.contains("\nPlan for ") { return }
+
+  var at_best = copy hotel
+  for job in model.possible_jobs(hotel) { at_best = model.after(at_best, job, today) }
+  expect rows_under(report, "No plan reaches {next}").sorted()
+    == expected_shortfall(criteria, at_best, earned + 1)
+}
+
+test "the printed points, shares and shortfalls of a large hotel are the model's" {
+  set_time_limit(120s)
+  for seed in 0..300 { check_figures(u64(seed)) }
 }
