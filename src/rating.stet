@@ -2,11 +2,21 @@
 import time
 import ./area { Terms }
 import ./hotel { Hotel, covered_rooms, total_rooms }
-import ./scheme { Award, Band, Group, Name, Scheme, Standard }
-import ./share { Share, whole }
+import ./scheme { Award, Band, Facility, Group, Name, Scheme, Standard }
+import ./share { Share, Threshold, whole }
 
 // A hotel, judged by a scheme on a given day.
 pub data Rating { scheme: read Scheme, hotel: read Hotel, day: time.Date }
+
+pub spec fn terms_for(rating: Rating, name: Name, facility: Facility) -> Terms {
+  Terms {
+    name,
+    facility,
+    hotel_open: rating.hotel.open,
+    day: rating.day,
+    evidence_valid_days: rating.scheme.evidence_valid_days,
+  }
+}
 
 // None if the scheme doesn't know the facility.
 pub fn Rating.terms(self, name: Name) -> Terms? {
@@ -19,22 +29,30 @@ pub fn Rating.terms(self, name: Name) -> Terms? {
   }
 }
 
+// These are the whole rooms in which the facility counts, and all the rooms that there are.
+pub spec fn is_share(rating: Rating, name: Name, share: Share) -> Bool {
+  facility = rating.scheme.facilities.get(name) else return false
+  share.covered == covered_rooms(rating.hotel, terms_for(rating, name, facility))
+    and share.total == total_rooms(rating.hotel, facility.scope)
+}
+
 pub fn Rating.share(self, facility: Name) -> Share {
+  claim is_share(self, facility, result)
+
   @hotel.share(@terms(facility) else panic("a scheme's standards name only its own facilities"))
 }
 
 pub spec fn is_met(rating: Rating, standard: Standard) -> Bool {
   facility = rating.scheme.facilities.get(standard.facility) else return false
-  terms = Terms {
-    name: standard.facility,
-    facility,
-    hotel_open: rating.hotel.open,
-    day: rating.day,
-    evidence_valid_days: rating.scheme.evidence_valid_days,
-  }
-
-  covered_rooms(rating.hotel, terms) * whole
+  covered_rooms(rating.hotel, terms_for(rating, standard.facility, facility)) * whole
     >= total_rooms(rating.hotel, facility.scope) * standard.percent.units
+}
+
+// A hotel that meets a threshold meets any lower one.
+pub proof fn lower_is_met(rating: Rating, standard: Standard, percent: Threshold) {
+  claim if percent >= standard.percent and is_met(rating, Standard { ..standard, percent }) {
+    is_met(rating, standard)
+  }
 }
 
 pub fn Rating.meets(self, standard: Standard) -> Bool {
@@ -44,7 +62,7 @@ pub fn Rating.meets(self, standard: Standard) -> Bool {
 }
 
 // The most points of any of these awards that the hotel has earned.
-spec fn best_points(rating: Rating, awards: [Award]) -> Int {
+pub spec fn best_points(rating: Rating, awards: [Award]) -> Int {
   claim every award in awards {
     if is_met(rating, award.standard()) { award.points <= result }
   }
@@ -60,7 +78,9 @@ spec fn best_points(rating: Rating, awards: [Award]) -> Int {
 // The award that counts in this group. Of equal ones, it's the first.
 pub fn Rating.best_award(self, group: Group) -> Award? {
   claim (result?.points else 0) == best_points(self, group.awards)
-  claim if result is some(best) { group.awards.has(best) and is_met(self, best.standard()) }
+  claim if result is some(best) {
+    best.points > 0 and group.awards.has(best) and is_met(self, best.standard())
+  }
 
   var best: Award? = none
   for award in group.awards {

@@ -89,8 +89,31 @@ pub fn Scheme.from_json(source: [u8]) -> Scheme { Scheme.new(json.decode_strict<
 // All that a band and the ones below it ask for, with the highest threshold for each facility.
 pub data Requirements { points: u32, mandatory: Map<Name, Threshold> }
 
+// One of these bands has this very standard.
+pub spec fn is_asked(bands: [Band], facility: Name, percent: Threshold) -> Bool {
+  any band in bands {
+    any standard in band.mandatory {
+      standard.facility == facility and standard.percent == percent
+    }
+  }
+}
+
+// `mandatory` asks for at least as much as this standard does.
+pub spec fn includes(mandatory: Map<Name, Threshold>, standard: Standard) -> Bool {
+  mandatory.get(standard.facility) is some(percent) and percent >= standard.percent
+}
+
 pub fn Scheme.requirements(self, stars: Size) -> Requirements {
   require stars <= @bands.size
+
+  // It leaves out nothing that these bands ask for, and adds nothing.
+  claim every band in @bands[..stars] {
+    band.points <= result.points
+      and every standard in band.mandatory { includes(result.mandatory, standard) }
+  }
+
+  claim result.points == 0 or any band in @bands[..stars] { band.points == result.points }
+  claim every facility, percent in result.mandatory { is_asked(@bands[..stars], facility, percent) }
 
   var all = Requirements { points: 0, mandatory: Map() }
   for band in @bands[..stars] {
