@@ -1,4 +1,6 @@
 // One part of a hotel, and which of the facilities that are listed there count.
+part proofs/area
+
 import json { Json }
 import time
 import ./evidence { Evidence }
@@ -33,12 +35,15 @@ pub table Flaw         | explanation: Str {
 pub Flaw is Json
 
 pub spec fn counts(listing: Listing, terms: Terms) -> Bool {
-  listing.facility == terms.name
-    and listing.open.serves(terms.hotel_open, terms.facility.min_months)
-    and any item in listing.evidence {
-      item.kind.strength >= terms.facility.evidence.strength
-        and item.is_current(terms.day, terms.evidence_valid_days)
-    }
+  listing.facility == terms.name and is_backed(listing.open, listing.evidence, terms)
+}
+
+// It's open for long enough, and one item of its evidence is both strong enough and current.
+pub spec fn is_backed(open: Season, items: [Evidence], terms: Terms) -> Bool {
+  open.serves(terms.hotel_open, terms.facility.min_months) and any item in items {
+    item.kind.strength >= terms.facility.evidence.strength
+      and item.is_current(terms.day, terms.evidence_valid_days)
+  }
 }
 
 // Why a listing of the terms' facility doesn't count. It's empty if the listing does.
@@ -75,7 +80,7 @@ pub type Area {
   // No room is listed twice for one facility.
   claim every name: Text { rooms_listed(@listings, name) <= @size }
 
-spec fn rooms_listed(listings: [Listing], name: Text) -> Int {
+pub spec fn rooms_listed(listings: [Listing], name: Text) -> Int {
   listings.sum(listing => if listing.facility == name { Int(listing.rooms) } else { 0 })
 }
 
@@ -118,6 +123,10 @@ pub fn Area.rooms_without(self, facility: Name) -> u32 {
 }
 
 pub fn Area.add(edit self, take listing: Listing) {
+  claim fails == (rooms_listed(old @listings, listing.facility) + listing.rooms > @size)
+  claim @listings == if succeeds { old @listings + [listing] } else { old @listings }
+  claim is_same_place(self, old self)
+
   if listing.rooms > @rooms_without(listing.facility) {
     fail ListedTooOften { room_type: @room_type, facility: listing.facility }
   }
@@ -152,8 +161,77 @@ pub fn Area.only(self, facility: Name) -> Area {
   }
 }
 
-// Records a job as done on `day`. It only adds rooms, months or evidence, so it never costs a star.
+// Only their listings differ.
+pub spec fn is_same_place(a: Area, b: Area) -> Bool {
+  a.room_type == b.room_type and a.size == b.size and a.estimates == b.estimates
+}
+
+// One listing of a facility, for claims, in which its list of evidence can be of any size.
+pub spec data Listed { rooms: Int, open: Season, evidence: List<Evidence> }
+
+pub spec fn listed(listings: [Listing], name: Name) -> [Listed] {
+  listings
+    .filter(listing => listing.facility == name)
+    .map(listing => Listed { rooms: listing.rooms, open: listing.open, evidence: listing.evidence })
+}
+
+// A job gives its facility the rooms, the months or the evidence that it offers, and nothing more.
+pub spec fn after_step(before: [Listed], step: Step, day: time.Date) -> [Listed] {
+  match step.estimate {
+    :install(job) => {
+      item = Evidence { kind: job.evidence, date: day }
+      before + [Listed { rooms: step.new_rooms, open: job.open, evidence: [item] }]
+    }
+    :extend(job) => before.map(each => Listed { ..each, open: each.open.union(job.open) })
+    :verify(job) => {
+      item = Evidence { kind: job.evidence, date: day }
+      before.map(each => Listed { ..each, evidence: each.evidence + [item] })
+    }
+  }
+}
+
+pub spec fn is_for(step: Step, room_type: Name?, name: Name) -> Bool {
+  step.room_type == room_type and step.estimate.facility() == name
+}
+
+// What an area will list for a facility, once the steps that are for it there are done in order.
+pub spec fn after_steps(area: Area, name: Name, steps: [Step], day: time.Date) -> [Listed] {
+  last = steps.last() else return listed(area.listings, name)
+  before = after_steps(area, name, steps[..steps.size - 1], day)
+  if is_for(last, area.room_type, name) { after_step(before, last, day) } else { before }
+}
+
+pub spec fn is_upgraded_area(after: Area, before: Area, steps: [Step], day: time.Date) -> Bool {
+  is_same_place(after, before) and every name: Name {
+    listed(after.listings, name) == after_steps(before, name, steps, day)
+  }
+}
+
+pub spec fn rooms_added(steps: [Step], room_type: Name?, name: Name) -> Int {
+  claim result >= 0
+
+  steps.sum(step => if is_for(step, room_type, name) { Int(step.new_rooms) } else { 0 })
+}
+
+// The steps install nothing in more of the area's rooms than are without it.
+pub spec fn has_rooms_for(area: Area, steps: [Step]) -> Bool {
+  every name: Name {
+    rooms_listed(area.listings, name) + rooms_added(steps, area.room_type, name) <= area.size
+  }
+}
+
+// Records a job as done on `day`.
 pub fn Area.carry_out(edit self, step: Step, day: time.Date) {
+  spec facility = step.estimate.facility()
+
+  claim fails == (rooms_listed(old @listings, facility) + step.new_rooms > @size)
+  claim is_same_place(self, old self)
+  claim every name: Name {
+    before = listed(old @listings, name)
+    listed(@listings, name)
+      == if succeeds and name == facility { after_step(before, step, day) } else { before }
+  }
+
   match step.estimate {
     :install(job) => @add(Listing {
       facility: job.facility,
@@ -169,6 +247,18 @@ pub fn Area.carry_out(edit self, step: Step, day: time.Date) {
         listing.evidence.push(Evidence { kind: job.evidence, date: day })
       }
     }
+  }
+
+  spec was = old @listings
+  prove if step.estimate is not :install(_) {
+    every at in 0..was.size { is_mended(was[at], @listings[at], step, day) }
+  }
+
+  prove every name: Name {
+    listed(@listings, name)
+      == if name == facility { after_step(listed(was, name), step, day) } else { listed(was, name) }
+  } by {
+    if step.estimate is not :install(_) { all_mended(was, @listings, step, day, name) }
   }
 }
 

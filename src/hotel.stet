@@ -1,7 +1,10 @@
 // A hotel's inventory, and the share of its rooms that each facility covers.
 import json { Json }
 import time
-import ./area { Area, Listing, Rooms, Terms, rooms_counted }
+import ./area {
+  Area, Listing, Rooms, Terms, has_rooms_for, is_upgraded_area, rooms_added, rooms_counted,
+  rooms_listed, upgraded_rooms,
+}
 import ./evidence { Evidence }
 import ./scheme { Name, Scope }
 import ./season { Season, all_year }
@@ -37,6 +40,14 @@ pub type Hotel {
   pub readonly open: Season,
   pub readonly areas: List<Area>,
 }
+  // A step names its area by its room type, so that has to tell them apart.
+  claim are_distinct(@areas)
+
+pub spec fn are_distinct(areas: [Area]) -> Bool {
+  every later in 0..areas.size {
+    every at in 0..later { areas[at].room_type != areas[later].room_type }
+  }
+}
 
 pub type Problem =
   | no_rooms
@@ -69,6 +80,11 @@ pub fn Hotel.new(inventory: Inventory) -> Hotel {
   var areas: List<Area> = [furnished(Area.whole_hotel(inventory.estimates), inventory.facilities)]
   var names = Set<Name>(), rooms: u32 = 0
   for room_type in inventory.room_types {
+    invariant are_distinct(areas)
+    invariant every past in areas {
+      if past.room_type is some(name) { names.has(name) }
+    }
+
     if not names.add(room_type.name) { fail Problem.repeated_room_type(room_type.name) }
     rooms = rooms.checked_add(room_type.rooms) else fail Problem.too_many_rooms
     area = Area.of_rooms(room_type.name, room_type.rooms, room_type.estimates)
@@ -82,6 +98,8 @@ pub fn Hotel.new(inventory: Inventory) -> Hotel {
 pub fn Hotel.from_json(source: [u8]) -> Hotel { Hotel.new(json.decode_strict<Inventory>(source)) }
 
 fn furnished(take area: Area, entries: [Entry]) -> Area {
+  claim if succeeds { result.room_type == old area.room_type }
+
   for entry in entries {
     area.add(Listing {
       facility: entry.name,
@@ -116,14 +134,60 @@ fn check_estimates(areas: [Area]) {
 
 pub data NoSuchRoomType { name: Name? }
 
+// Each step is for one of the hotel's areas, and there are free rooms for all that they install.
+pub spec fn has_room_for(hotel: Hotel, steps: [Step]) -> Bool {
+  (every step in steps {
+    any area in hotel.areas { area.room_type == step.room_type }
+  }) and every area in hotel.areas { has_rooms_for(area, steps) }
+}
+
+// `after` has what `before` has and what the steps offer, and nothing else.
+pub spec fn is_upgraded(after: Hotel, before: Hotel, steps: [Step], day: time.Date) -> Bool {
+  after.name == before.name
+    and after.open == before.open
+    and are_upgraded(after.areas, before.areas, steps, day)
+}
+
+spec fn are_upgraded(after: [Area], before: [Area], steps: [Step], day: time.Date) -> Bool {
+  after.size == before.size
+    and every at in 0..after.size { is_upgraded_area(after[at], before[at], steps, day) }
+}
+
 // The hotel as it will be once these steps are carried out on `day`. It fails only for steps that
 // were planned for another inventory.
 pub fn Hotel.after(self, steps: [Step], day: time.Date) -> Hotel {
+  claim succeeds == has_room_for(self, steps)
+  claim if succeeds { is_upgraded(result, self, steps, day) }
+
   var areas = copy @areas
-  for step in steps {
-    edit area = areas.first_where(area => area.room_type == step.room_type)
+  for done, step in steps {
+    invariant are_upgraded(areas, @areas, steps[..done], day)
+    invariant every past in steps[..done] {
+      any area in @areas { area.room_type == past.room_type }
+    }
+
+    at = areas.find_where(area => area.room_type == step.room_type)
       else fail NoSuchRoomType { name: step.room_type }
-    area.carry_out(step, day)
+    spec name = step.estimate.facility()
+    proof upgraded_rooms(areas[at], @areas[at], steps[..done], day, name)
+    prove rooms_added(steps, step.room_type, name)
+      >= rooms_added(steps[..done], step.room_type, name) + step.new_rooms
+    areas[at].carry_out(step, day)
+    prove is_upgraded_area(areas[at], @areas[at], steps[..done + 1], day)
+    prove every other in 0..areas.size {
+      is_upgraded_area(areas[other], @areas[other], steps[..done + 1], day)
+    } by {
+      cases other == at
+    }
+  }
+
+  prove every at in 0..areas.size {
+    every name: Name {
+      rooms_listed(@areas[at].listings, name) + rooms_added(steps, @areas[at].room_type, name)
+        <= @areas[at].size
+    }
+  } by {
+    upgraded_rooms(areas[at], @areas[at], steps, day, name)
   }
 
   Hotel { name: @name, open: @open, areas }

@@ -46,6 +46,7 @@ pub Season is Shown, FromText {
 }
 
 pub fn Season.union(self, other: Season) -> Season {
+  claim never panics
   claim every month in 0..12 {
     result.months[month] == (@months[month] or other.months[month])
   }
