@@ -5,7 +5,7 @@ import json { Json }
 import time
 import ./evidence { Evidence }
 import ./scheme { Facility, Name, Scope }
-import ./season { Season }
+import ./season { Season, longer_serves }
 import ./upgrade { Estimate, Step }
 
 pub type Rooms = u32 where it >= 1
@@ -167,7 +167,7 @@ pub spec fn is_same_place(a: Area, b: Area) -> Bool {
 }
 
 // One listing of a facility, for claims, in which its list of evidence can be of any size.
-pub spec data Listed { rooms: Int, open: Season, evidence: List<Evidence> }
+pub spec data Listed { rooms: u32, open: Season, evidence: List<Evidence> }
 
 pub spec fn listed(listings: [Listing], name: Name) -> [Listed] {
   listings

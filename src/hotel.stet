@@ -1,9 +1,11 @@
 // A hotel's inventory, and the share of its rooms that each facility covers.
+part proofs/hotel
+
 import json { Json }
 import time
 import ./area {
   Area, Listing, Rooms, Terms, has_rooms_for, is_upgraded_area, rooms_added, rooms_counted,
-  rooms_listed, upgraded_rooms,
+  rooms_counted_after, steps_lose_nothing, upgraded_area_counts, rooms_listed, upgraded_rooms,
 }
 import ./evidence { Evidence }
 import ./scheme { Name, Scope }

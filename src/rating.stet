@@ -1,9 +1,12 @@
 // The points and the star band that a hotel earns.
+part proofs/rating
+
 import time
 import ./area { Terms }
-import ./hotel { Hotel, covered_rooms, total_rooms }
+import ./hotel { Hotel, covered_rooms, is_upgraded, total_rooms, upgraded_covers }
 import ./scheme { Award, Band, Facility, Group, Name, Scheme, Standard }
 import ./share { Share, Threshold, whole }
+import ./upgrade { Step }
 
 // A hotel, judged by a scheme on a given day.
 pub data Rating { scheme: read Scheme, hotel: read Hotel, day: time.Date }
@@ -107,12 +110,16 @@ pub spec fn passes(rating: Rating, band: Band) -> Bool {
     and every standard in band.mandatory { is_met(rating, standard) }
 }
 
+// The hotel has earned at least this many stars.
+pub spec fn reaches(rating: Rating, stars: Int) -> Bool {
+  bands = rating.scheme.bands
+  0 <= stars <= bands.size and every at in 0..stars { passes(rating, bands[at]) }
+}
+
 // The hotel has earned this many stars, and no more.
 pub spec fn earns(rating: Rating, stars: Int) -> Bool {
   bands = rating.scheme.bands
-  0 <= stars <= bands.size
-    and (every at in 0..stars { passes(rating, bands[at]) })
-    and (stars == bands.size or not passes(rating, bands[stars]))
+  reaches(rating, stars) and (stars == bands.size or not passes(rating, bands[stars]))
 }
 
 pub fn Rating.stars(self) -> Size {
@@ -132,4 +139,20 @@ pub fn Rating.stars(self) -> Size {
   }
 
   @scheme.bands.size
+}
+
+// No job costs a hotel a point or a star, whenever it's done and whenever the hotel is assessed.
+pub proof fn work_never_costs_a_star(before: Rating, steps: [Step], work_day: time.Date) {
+  claim if before.hotel.after(steps, work_day) returns hotel {
+    after = Rating { scheme: before.scheme, hotel, day: before.day }
+    points_earned(after) >= points_earned(before) and every stars: Int {
+      if earns(before, stars) { reaches(after, stars) }
+    }
+  }
+
+  if before.hotel.after(steps, work_day) returns hotel {
+    spec after = Rating { scheme: before.scheme, hotel, day: before.day }
+    upgrade_is_no_worse(after, before, steps, work_day)
+    no_worse_earns_no_less(after, before)
+  }
 }

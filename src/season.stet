@@ -62,6 +62,7 @@ pub fn Season.serves(self, hotel: Season, min_months: MonthCount) -> Bool {
   spec is_always_there = every month in 0..12 { @months[month] or not hotel.months[month] }
   spec months_there = range_list(0, 12).count(month => @months[month] and hotel.months[month])
 
+  claim never panics
   claim result == (is_always_there or months_there >= min_months)
 
   // A facility that no guest could ever use doesn't count.
@@ -78,4 +79,11 @@ pub fn Season.serves(self, hotel: Season, min_months: MonthCount) -> Bool {
   }
 
   not has_gap or available >= min_months
+}
+
+// Opening a facility in more months never stops it from serving.
+pub proof fn longer_serves(shorter: Season, longer: Season, hotel: Season, min_months: MonthCount) {
+  require every month in 0..12 { longer.months[month] or not shorter.months[month] }
+
+  claim if shorter.serves(hotel, min_months) { longer.serves(hotel, min_months) }
 }

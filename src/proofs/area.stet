@@ -74,3 +74,67 @@ pub proof fn upgraded_rooms(after: Area, before: Area, steps: [Step], day: time.
   listed_rooms(after.listings, name)
   rooms_after_steps(before, name, steps, day)
 }
+
+pub spec fn rooms_backed(items: [Listed], terms: Terms) -> Int {
+  items.sum(each => if is_backed(each.open, each.evidence, terms) { each.rooms } else { 0 })
+}
+
+// The rooms in which the terms' facility will count, once the steps are done on `day`.
+pub spec fn rooms_counted_after(area: Area, terms: Terms, steps: [Step], day: time.Date) -> Int {
+  rooms_backed(after_steps(area, terms.name, steps, day), terms)
+}
+
+pub proof fn counted_as_listed(listings: [Listing], terms: Terms) {
+  claim rooms_backed(listed(listings, terms.name), terms)
+    == listings.sum(listing => if counts(listing, terms) { Int(listing.rooms) } else { 0 })
+
+  if listings.size > 0 {
+    counted_as_listed(listings[..listings.size - 1], terms)
+    listed_last(listings, terms.name)
+  }
+}
+
+pub proof fn upgraded_area_counts(
+  after: Area,
+  before: Area,
+  steps: [Step],
+  day: time.Date,
+  terms: Terms,
+) {
+  require is_upgraded_area(after, before, steps, day)
+
+  claim rooms_counted(after, terms) == rooms_counted_after(before, terms, steps, day)
+
+  counted_as_listed(after.listings, terms)
+}
+
+proof fn step_loses_nothing(before: [Listed], step: Step, day: time.Date, terms: Terms) {
+  claim rooms_backed(after_step(before, step, day), terms) >= rooms_backed(before, terms)
+
+  if before.last() is some(last) and step.estimate is not :install(_) {
+    spec rest = before[..before.size - 1]
+    spec mended = after_step(before, step, day)[rest.size]
+    step_loses_nothing(rest, step, day, terms)
+    prove after_step(before, step, day) == after_step(rest, step, day) + [mended]
+    longer_serves(last.open, mended.open, terms.hotel_open, terms.facility.min_months)
+    prove every at, item in last.evidence { mended.evidence[at] == item }
+    prove if is_backed(last.open, last.evidence, terms) {
+      is_backed(mended.open, mended.evidence, terms)
+    }
+  }
+}
+
+pub proof fn steps_lose_nothing(area: Area, terms: Terms, steps: [Step], day: time.Date) {
+  claim rooms_counted_after(area, terms, steps, day) >= rooms_counted(area, terms)
+
+  counted_as_listed(area.listings, terms)
+  if steps.last() is some(last) {
+    steps_lose_nothing(area, terms, steps[..steps.size - 1], day)
+    step_loses_nothing(
+      after_steps(area, terms.name, steps[..steps.size - 1], day),
+      last,
+      day,
+      terms,
+    )
+  }
+}
