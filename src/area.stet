@@ -1,9 +1,9 @@
 // One part of a hotel, and which of the facilities that are listed there count.
-part proofs/area
+part proofs/area, proofs/area_over_time
 
 import json { Json }
 import time
-import ./evidence { Evidence }
+import ./evidence { Evidence, ordered_by_number }
 import ./scheme { Facility, Name, Scope }
 import ./season { Season, longer_serves }
 import ./upgrade { Estimate, Step }
@@ -38,9 +38,13 @@ pub spec fn counts(listing: Listing, terms: Terms) -> Bool {
   listing.facility == terms.name and is_backed(listing.open, listing.evidence, terms)
 }
 
-// It's open for long enough, and one item of its evidence is both strong enough and current.
 pub spec fn is_backed(open: Season, items: [Evidence], terms: Terms) -> Bool {
-  open.serves(terms.hotel_open, terms.facility.min_months) and any item in items {
+  open.serves(terms.hotel_open, terms.facility.min_months) and is_shown(items, terms)
+}
+
+// One item is both strong enough and current.
+spec fn is_shown(items: [Evidence], terms: Terms) -> Bool {
+  any item in items {
     item.kind.strength >= terms.facility.evidence.strength
       and item.is_current(terms.day, terms.evidence_valid_days)
   }
@@ -262,6 +266,22 @@ pub fn Area.carry_out(edit self, step: Step, day: time.Date) {
   }
 }
 
+// `known` is the area without its evidence from after `day`.
+pub spec fn is_known_area(known: Area, area: Area, day: time.Date) -> Bool {
+  is_same_place(known, area)
+    and known.listings.size == area.listings.size
+    and every at, listing in area.listings { is_known_listing(known.listings[at], listing, day) }
+}
+
+spec fn is_known_listing(known: Listing, listing: Listing, day: time.Date) -> Bool {
+  known.facility == listing.facility
+    and known.rooms == listing.rooms
+    and known.open == listing.open
+    and known.evidence == listing.evidence.filter(item => item.date <= day)
+}
+
 pub fn Area.forget_evidence_after(edit self, day: time.Date) {
+  claim is_known_area(self, old self, day)
+
   for edit listing in @listings { listing.evidence.retain(item => item.date <= day) }
 }

@@ -4,8 +4,9 @@ part proofs/hotel
 import json { Json }
 import time
 import ./area {
-  Area, Listing, Rooms, Terms, has_rooms_for, is_upgraded_area, rooms_added, rooms_counted,
-  rooms_counted_after, steps_lose_nothing, upgraded_area_counts, rooms_listed, upgraded_rooms,
+  Area, Listing, Rooms, Terms, has_rooms_for, is_known_area, is_upgraded_area, known_area_counts,
+  known_area_fades, later_work_counts, rooms_added, rooms_counted, rooms_counted_after,
+  steps_lose_nothing, upgraded_area_counts, rooms_listed, upgraded_rooms,
 }
 import ./evidence { Evidence }
 import ./scheme { Name, Scope }
@@ -195,8 +196,16 @@ pub fn Hotel.after(self, steps: [Step], day: time.Date) -> Hotel {
   Hotel { name: @name, open: @open, areas }
 }
 
-// The hotel without any evidence that's dated after `day`.
+// `known` is the hotel without any evidence that's dated after `day`.
+pub spec fn is_known_on(known: Hotel, hotel: Hotel, day: time.Date) -> Bool {
+  known.open == hotel.open
+    and known.areas.size == hotel.areas.size
+    and every at, area in hotel.areas { is_known_area(known.areas[at], area, day) }
+}
+
 pub fn Hotel.as_known_on(take self, day: time.Date) -> Hotel {
+  claim is_known_on(result, old self, day)
+
   for edit area in @areas { area.forget_evidence_after(day) }
   self
 }

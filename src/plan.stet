@@ -1,9 +1,15 @@
 // What's proposed to a hotel that wants its next star.
+part proofs/plan
+
 import json { Json }
 import time
 import ./assessment { Shortfall, shortfall }
-import ./hotel { Hotel }
-import ./rating { Rating, earns }
+import ./evidence { ordered_by_number }
+import ./hotel { Hotel, is_known_on, is_upgraded }
+import ./rating {
+  Rating, band_only_falls, earns, expired_is_no_better, known_is_no_better, later_work_is_no_worse,
+  no_worse_earns_no_less, reaches,
+}
 import ./route { cheapest_route }
 import ./scheme { Scheme }
 import ./upgrade { Cost, Money, Step }
@@ -33,6 +39,14 @@ pub fn propose(scheme: Scheme, hotel: Hotel, day: time.Date, budget: Cost? = non
       and plan.stars > Rating { scheme, hotel, day }.stars()
   }
 
+  // The promise holds until the plan's last day, and on today's evidence, no longer.
+  claim if result is :affordable(plan) | :over_budget(plan) {
+    known = carried_out(hotel, plan.steps, day).as_known_on(day)
+    day <= plan.holds_until
+      and holds_through(scheme, hotel, plan, day)
+      and lapses_after(scheme, known, plan)
+  }
+
   // A plan's cost leaves out none of its steps, and it's affordable just when that's in the budget.
   claim if result is :affordable(plan) | :over_budget(plan) {
     plan.cost == plan.steps.sum(step => Money(step.cost))
@@ -52,27 +66,62 @@ pub fn propose(scheme: Scheme, hotel: Hotel, day: time.Date, budget: Cost? = non
   stars = Rating { scheme, hotel: upgraded, day }.stars()
   if stars < next { panic("the route doesn't reach its band") }
 
-  holds_until = last_day_with(stars, scheme, upgraded.as_known_on(day), day)
+  spec finished = upgraded
+  known = upgraded.as_known_on(day)
+  holds_until = last_day_with(stars, scheme, known, day)
   plan = Plan { stars, holds_until, cost: steps.sum(step => Money(step.cost)), steps }
+  proof last_day_is_right(rating, plan, finished, known)
   if budget is some(limit) and plan.cost > limit { :over_budget(plan) } else { :affordable(plan) }
 }
 
+// Whenever the work is done and the hotel is then assessed, up to the last day, it has its stars.
+spec fn holds_through(scheme: Scheme, hotel: Hotel, plan: Plan, from: time.Date) -> Bool {
+  every work_day: time.Date {
+    every day: time.Date {
+      every upgraded: Hotel {
+        if from <= work_day
+            and work_day <= day
+            and day <= plan.holds_until
+            and is_upgraded(upgraded, hotel, plan.steps, work_day) {
+          reaches(Rating { scheme, hotel: upgraded, day }, plan.stars)
+        }
+      }
+    }
+  }
+}
+
+spec fn lapses_after(scheme: Scheme, hotel: Hotel, plan: Plan) -> Bool {
+  every day: time.Date {
+    day <= plan.holds_until or not reaches(Rating { scheme, hotel, day }, plan.stars)
+  }
+}
+
 fn carried_out(hotel: Hotel, steps: [Step], day: time.Date) -> Hotel {
+  claim is_upgraded(result, hotel, steps, day)
+
   hotel.after(steps, day) catch _ { panic("the steps were planned for this hotel") }
 }
 
 // The hotel has these stars on `from`, and no evidence from later. So its band can only fall, and
 // the day on which it does can be found by halving.
 fn last_day_with(stars: Size, scheme: Scheme, hotel: Hotel, from: time.Date) -> time.Date {
+  claim is_turning_day(stars, scheme, hotel, from, result.day_number())
+
   last_date = time.Date { year: 9999, month: 12, day: 31 }
   var kept = Int(from.day_number())
   var lost = min(kept + scheme.evidence_valid_days, last_date.day_number()) + 1
+  spec end = lost
   while lost - kept > 1 {
+    invariant from.day_number() <= kept < lost <= end
+    invariant kept == from.day_number() or reaches_on(stars, scheme, hotel, kept)
+    invariant lost == end or not reaches_on(stars, scheme, hotel, lost)
+
     middle = kept + (lost - kept) / 2
     rating = Rating { scheme, hotel, day: time.Date.from_day_number(middle) }
     if rating.stars() >= stars { kept = middle } else { lost = middle }
   }
 
+  proof time.date_round_trip_from_day(kept)
   time.Date.from_day_number(kept)
 }
 

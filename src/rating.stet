@@ -3,7 +3,10 @@ part proofs/rating
 
 import time
 import ./area { Terms }
-import ./hotel { Hotel, covered_rooms, is_upgraded, total_rooms, upgraded_covers }
+import ./hotel {
+  Hotel, covered_rooms, is_known_on, is_upgraded, known_covers, known_fades, later_work_covers,
+  total_rooms, upgraded_covers,
+}
 import ./scheme { Award, Band, Facility, Group, Name, Scheme, Standard }
 import ./share { Share, Threshold, whole }
 import ./upgrade { Step }

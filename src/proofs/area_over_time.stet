@@ -1,0 +1,137 @@
+part of area
+
+// Evidence from after `day` adds nothing until then.
+pub proof fn known_area_counts(known: Area, area: Area, day: time.Date, terms: Terms) {
+  require is_known_area(known, area, day)
+
+  claim rooms_counted(known, terms) <= rooms_counted(area, terms)
+  claim if terms.day == day { rooms_counted(known, terms) == rooms_counted(area, terms) }
+
+  prove every at, listing in area.listings {
+    (is_shown(listing.evidence, terms) or not is_shown(known.listings[at].evidence, terms))
+      and (terms.day != day
+        or is_shown(known.listings[at].evidence, terms)
+        or not is_shown(listing.evidence, terms))
+  } by {
+    prove every item in listing.evidence {
+      (item.date <= day) == (item.date.day_number() <= day.day_number())
+    } by {
+      ordered_by_number(item.date, day)
+    }
+  }
+}
+
+// With no new evidence, an area counts for less and less, and in the end for nothing.
+pub proof fn known_area_fades(
+  known: Area,
+  area: Area,
+  day: time.Date,
+  terms: Terms,
+  later: time.Date,
+) {
+  require is_known_area(known, area, day)
+  require day.day_number() <= terms.day.day_number() <= later.day_number()
+
+  spec then = Terms { ..terms, day: later }
+
+  claim rooms_counted(known, then) <= rooms_counted(known, terms)
+  claim if later.day_number() > day.day_number() + terms.evidence_valid_days {
+    rooms_counted(known, then) == 0
+  }
+
+  prove every at, listing in known.listings {
+    every item in listing.evidence { item.date.day_number() <= day.day_number() }
+  } by {
+    prove is_known_listing(listing, area.listings[at], day)
+    ordered_by_number(item.date, day)
+  }
+
+  prove every listing in known.listings { counts(listing, terms) or not counts(listing, then) }
+  prove every listing in known.listings {
+    later.day_number() <= day.day_number() + terms.evidence_valid_days or not counts(listing, then)
+  }
+}
+
+// They differ only in their evidence, and `a`'s will do wherever `b`'s does.
+spec fn is_as_well_shown(a: [Listed], b: [Listed], terms: Terms) -> Bool {
+  a.size == b.size and every at in 0..a.size {
+    a[at].rooms == b[at].rooms
+      and a[at].open == b[at].open
+      and (is_shown(a[at].evidence, terms) or not is_shown(b[at].evidence, terms))
+  }
+}
+
+proof fn shown_with(items: [Evidence], item: Evidence, terms: Terms) {
+  claim is_shown(items + [item], terms) == (is_shown(items, terms) or is_shown([item], terms))
+}
+
+proof fn later_step_is_as_well_shown(
+  a: [Listed],
+  b: [Listed],
+  step: Step,
+  day: time.Date,
+  later: time.Date,
+  terms: Terms,
+) {
+  require is_as_well_shown(a, b, terms)
+  require day.day_number() <= later.day_number() <= terms.day.day_number()
+
+  claim is_as_well_shown(after_step(a, step, later), after_step(b, step, day), terms)
+
+  match step.estimate {
+    :install(job) => {
+      prove is_shown([Evidence { kind: job.evidence, date: later }], terms)
+        or not is_shown([Evidence { kind: job.evidence, date: day }], terms)
+    }
+    :extend(_) => {}
+    :verify(job) => {
+      spec newer = Evidence { kind: job.evidence, date: later }
+      spec older = Evidence { kind: job.evidence, date: day }
+      prove is_shown([newer], terms) or not is_shown([older], terms)
+      prove every at in 0..a.size {
+        is_shown(a[at].evidence + [newer], terms) or not is_shown(b[at].evidence + [older], terms)
+      } by {
+        shown_with(a[at].evidence, newer, terms)
+        shown_with(b[at].evidence, older, terms)
+      }
+    }
+  }
+}
+
+// Work that's put off leaves newer evidence, so from then on it counts for as much.
+pub proof fn later_work_counts(
+  area: Area,
+  terms: Terms,
+  steps: [Step],
+  day: time.Date,
+  later: time.Date,
+) {
+  require day.day_number() <= later.day_number() <= terms.day.day_number()
+
+  claim is_as_well_shown(
+    after_steps(area, terms.name, steps, later),
+    after_steps(area, terms.name, steps, day),
+    terms,
+  )
+  claim rooms_counted_after(area, terms, steps, later)
+    >= rooms_counted_after(area, terms, steps, day)
+
+  if steps.last() is some(last) {
+    spec rest = steps[..steps.size - 1]
+    later_work_counts(area, terms, rest, day, later)
+    later_step_is_as_well_shown(
+      after_steps(area, terms.name, rest, later),
+      after_steps(area, terms.name, rest, day),
+      last,
+      day,
+      later,
+      terms,
+    )
+  }
+
+  prove is_as_well_shown(
+    after_steps(area, terms.name, steps, later),
+    after_steps(area, terms.name, steps, day),
+    terms,
+  )
+}
