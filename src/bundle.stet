@@ -18,7 +18,22 @@ type Tree = leaf(List<Step>) | join(Frozen<Tree>, Frozen<Tree>)
 // Some steps, and the rooms or points that they gain.
 pub type Bundle { pub gain: Int, pub readonly effort: Effort, tree: Frozen<Tree> }
 
+spec fn leaves(tree: Tree) -> [Step] {
+  match tree {
+    :leaf(steps) => steps
+    :join(first, second) => leaves(first) + leaves(second)
+  }
+}
+
+pub spec fn steps_of(bundle: Bundle) -> [Step] { leaves(bundle.tree) }
+
+pub spec fn is_join(both: Bundle, first: Bundle, second: Bundle) -> Bool {
+  steps_of(both) == steps_of(first) + steps_of(second) and both.gain == first.gain + second.gain
+}
+
 pub fn Bundle.of(take steps: List<Step>, gain: Int) -> Bundle {
+  claim steps_of(result) == old steps and result.gain == gain
+
   effort = Effort {
     cost: steps.sum(step => Money(step.cost)),
     jobs: steps.size,
@@ -31,6 +46,8 @@ pub fn Bundle.of(take steps: List<Step>, gain: Int) -> Bundle {
 pub fn Bundle.empty() -> Bundle { Bundle.of([], 0) }
 
 pub fn Bundle.plus(self, other: Bundle) -> Bundle {
+  claim is_join(result, self, other)
+
   Bundle {
     gain: @gain + other.gain,
     effort: @effort.plus(other.effort),
@@ -40,8 +57,12 @@ pub fn Bundle.plus(self, other: Bundle) -> Bundle {
 
 // In the order in which they were added.
 pub fn Bundle.steps(self) -> List<Step> {
+  claim result == steps_of(self)
+
   var steps = List<Step>(), pending: List<Frozen<Tree>> = [@tree]
   while pending.pop() is some(tree) {
+    invariant steps + still_to_list(pending) == steps_of(self)
+
     match tree {
       :leaf(some_steps) => steps.extend(some_steps)
       :join(first, second) => pending.append([second, first])
@@ -49,6 +70,11 @@ pub fn Bundle.steps(self) -> List<Step> {
   }
 
   steps
+}
+
+spec fn still_to_list(pending: [Frozen<Tree>]) -> [Step] {
+  next = pending.last() else return []
+  leaves(next) + still_to_list(pending[..pending.size - 1])
 }
 
 // The bundles that are worth keeping so far: any other gains no more, for no less effort. Gain
@@ -63,9 +89,18 @@ pub fn Frontier.start(goal: Int) -> Frontier { Frontier { goal, bundles: [Bundle
 // One of a frontier's bundles with one option, by their positions. Most are never built.
 data Pairing { lacking: Int, effort: Effort, bundle: Size, option: Size }
 
+pub spec fn is_pairing(both: Bundle, bundles: [Bundle], options: [Bundle]) -> Bool {
+  any bundle in bundles {
+    any option in options { is_join(both, bundle, option) }
+  }
+}
+
 // Adds exactly one of the options to each bundle. `gain_to_come` is the most that later choices
 // could add, so a bundle that lacks more than that is dropped.
 pub fn Frontier.choosing(self, options: [Bundle], gain_to_come: Int = Int.max_value()) -> Frontier {
+  claim result.goal == @goal
+  claim every kept in result.bundles { is_pairing(kept, @bundles, options) }
+
   var pairings = List<Pairing>()
   for option_at, option in options {
     var merged = List<Pairing>(), next = 0
@@ -101,6 +136,10 @@ fn keep_if_easier(edit kept: List<Pairing>, pairing: Pairing) {
 
 // The easiest bundle that reaches the goal, if any does.
 pub fn Frontier.winner(self) -> Bundle? {
+  claim if result is some(found) {
+    found.gain >= @goal and any bundle in @bundles { identical(bundle, found) }
+  }
+
   best = try @bundles.first()
   if best.gain >= @goal { best } else { none }
 }

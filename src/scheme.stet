@@ -42,6 +42,16 @@ pub type Scheme {
   pub readonly groups: List<Group>,
   pub readonly bands: List<Band>,  // The band for n stars is at n - 1.
 }
+  // No facility is in two groups, where it would earn points twice.
+  claim every at, group in @groups {
+    every award in group.awards { not is_grouped(@groups[..at], award.facility) }
+  }
+
+pub spec fn is_grouped(groups: [Group], facility: Name) -> Bool {
+  any group in groups {
+    any award in group.awards { award.facility == facility }
+  }
+}
 
 pub type Problem =
   | misnumbered_bands
@@ -72,7 +82,17 @@ pub fn Scheme.new(take criteria: Criteria) -> Scheme {
 
   var group_of = Map<Name, Int>()
   for at, group in criteria.groups {
-    for award in group.awards {
+    invariant every past in 0..at {
+      every award in criteria.groups[past].awards { group_of.get(award.facility) == past }
+    }
+
+    for done, award in group.awards {
+      invariant every past in 0..at {
+        every other in criteria.groups[past].awards { group_of.get(other.facility) == past }
+      }
+
+      invariant every other in group.awards[..done] { group_of.get(other.facility) == at }
+
       criteria.check_standard(award.standard())
       if group_of.get_or_insert(award.facility, at) != at {
         fail Problem.in_two_groups(award.facility)
