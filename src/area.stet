@@ -1,5 +1,5 @@
 // One part of a hotel, and which of the facilities that are listed there count.
-part proofs/area, proofs/area_over_time
+part proofs/area, proofs/area_gains, proofs/area_over_time
 
 import json { Json }
 import time

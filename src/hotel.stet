@@ -1,12 +1,13 @@
 // A hotel's inventory, and the share of its rooms that each facility covers.
-part proofs/hotel
+part proofs/hotel, proofs/hotel_gains
 
 import json { Json }
 import time
 import ./area {
-  Area, Listing, Rooms, Terms, has_rooms_for, is_known_area, is_upgraded_area, known_area_counts,
-  known_area_fades, later_work_counts, rooms_added, rooms_counted, rooms_counted_after,
-  steps_lose_nothing, upgraded_area_counts, rooms_listed, upgraded_rooms,
+  Area, Listing, Rooms, Terms, are_apart, area_gains_add_up, area_has_rooms_for_both, gain_in,
+  has_rooms_for, is_known_area, is_upgraded_area, known_area_counts, known_area_fades,
+  later_work_counts, rooms_added, rooms_counted, rooms_counted_after, steps_lose_nothing,
+  upgraded_area_counts, rooms_listed, upgraded_rooms,
 }
 import ./evidence { Evidence }
 import ./scheme { Name, Scope }
@@ -142,6 +143,15 @@ pub spec fn has_room_for(hotel: Hotel, steps: [Step]) -> Bool {
   (every step in steps {
     any area in hotel.areas { area.room_type == step.room_type }
   }) and every area in hotel.areas { has_rooms_for(area, steps) }
+}
+
+// The hotel has an estimate for each step, in the place that it's for, and room for them all.
+pub spec fn can_do(hotel: Hotel, steps: [Step]) -> Bool {
+  has_room_for(hotel, steps) and every step in steps {
+    any area in hotel.areas {
+      area.room_type == step.room_type and area.estimates.has(step.estimate)
+    }
+  }
 }
 
 // `after` has what `before` has and what the steps offer, and nothing else.
