@@ -157,6 +157,8 @@ pub fn Area.covered(self, terms: Terms) -> u32 {
 
 // A copy with just one facility's listings and estimates, which is cheap to try jobs on.
 pub fn Area.only(self, facility: Name) -> Area {
+  claim is_part_for(facility, result, self)
+
   Area {
     room_type: @room_type,
     size: @size,

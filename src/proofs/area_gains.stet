@@ -77,3 +77,103 @@ pub proof fn area_has_rooms_for_both(area: Area, a: [Step], b: [Step]) {
       == rooms_added(a, area.room_type, name) + rooms_added(b, area.room_type, name)
   }
 }
+
+// What `Area.only` gives.
+pub spec fn is_part_for(name: Name, few: Area, all: Area) -> Bool {
+  few.room_type == all.room_type
+    and few.size == all.size
+    and listed(few.listings, name) == listed(all.listings, name)
+    and every estimate in few.estimates {
+      estimate.facility() == name and all.estimates.has(estimate)
+    }
+}
+
+pub proof fn part_gains_the_same(few: Area, all: Area, terms: Terms, steps: [Step]) {
+  require is_part_for(terms.name, few, all)
+
+  claim after_steps(few, terms.name, steps, terms.day)
+    == after_steps(all, terms.name, steps, terms.day)
+  claim gain_in(few, terms, steps) == gain_in(all, terms, steps)
+  claim rooms_listed(few.listings, terms.name) == rooms_listed(all.listings, terms.name)
+
+  if steps.size > 0 {
+    part_gains_the_same(few, all, terms, steps[..steps.size - 1])
+  }
+
+  counted_as_listed(few.listings, terms)
+  counted_as_listed(all.listings, terms)
+  listed_rooms(few.listings, terms.name)
+  listed_rooms(all.listings, terms.name)
+}
+
+// Jobs to extend or verify this facility, which the area has estimates for.
+pub spec fn are_repairs(area: Area, name: Name, steps: [Step]) -> Bool {
+  every step in steps {
+    is_for(step, area.room_type, name)
+      and area.estimates.has(step.estimate)
+      and step.estimate is not :install(_)
+  }
+}
+
+// The listing that an installation adds, once these repairs have been done too.
+spec fn installed(step: Step, repairs: [Step], day: time.Date) -> [Listed] {
+  last = repairs.last() else return after_step([], step, day)
+  after_step(installed(step, repairs[..repairs.size - 1], day), last, day)
+}
+
+proof fn installed_is_apart(area: Area, name: Name, step: Step, repairs: [Step], day: time.Date) {
+  require is_for(step, area.room_type, name)
+    and step.estimate is :install(_)
+    and are_repairs(area, name, repairs)
+
+  claim after_steps(area, name, [step] + repairs, day)
+    == after_steps(area, name, repairs, day) + installed(step, repairs, day)
+
+  if repairs.last() is some(last) {
+    spec rest = repairs[..repairs.size - 1]
+    installed_is_apart(area, name, step, rest, day)
+    prove ([step] + repairs)[..repairs.size] == [step] + rest
+    spec there = after_steps(area, name, rest, day)
+    spec added = installed(step, rest, day)
+    prove after_step(there + added, last, day)
+      == after_step(there, last, day) + after_step(added, last, day)
+  }
+}
+
+proof fn installed_alike(a: Step, b: Step, repairs: [Step], day: time.Date) {
+  require a.estimate is :install(_) and a.estimate == b.estimate
+  require every step in repairs { step.estimate is not :install(_) }
+
+  spec by_a = installed(a, repairs, day)
+  spec by_b = installed(b, repairs, day)
+
+  claim by_a.size == 1
+    and by_b.size == 1
+    and by_a[0].rooms == a.new_rooms
+    and by_a[0].open == by_b[0].open
+    and by_a[0].evidence == by_b[0].evidence
+
+  if repairs.size > 0 { installed_alike(a, b, repairs[..repairs.size - 1], day) }
+}
+
+// If a trial installation gains anything, then every room that's fitted in that way counts.
+pub proof fn every_new_room_counts(
+  area: Area,
+  terms: Terms,
+  trial: Step,
+  step: Step,
+  repairs: [Step],
+) {
+  require is_for(trial, area.room_type, terms.name) and trial.estimate is :install(_)
+  require step.room_type == trial.room_type and step.estimate == trial.estimate
+  require are_repairs(area, terms.name, repairs)
+  require gain_in(area, terms, [trial] + repairs) > gain_in(area, terms, repairs)
+
+  claim gain_in(area, terms, [step] + repairs) == gain_in(area, terms, repairs) + step.new_rooms
+
+  installed_is_apart(area, terms.name, trial, repairs, terms.day)
+  installed_is_apart(area, terms.name, step, repairs, terms.day)
+  installed_alike(step, trial, repairs, terms.day)
+  prove rooms_backed(installed(trial, repairs, terms.day), terms) > 0
+  prove rooms_backed(installed(step, repairs, terms.day), terms) == step.new_rooms
+}
