@@ -3,9 +3,9 @@ part proofs/plan
 
 import json { Json }
 import time
-import ./assessment { Shortfall, shortfall }
+import ./assessment { Shortfall, is_shortfall, shortfall }
 import ./evidence { ordered_by_number }
-import ./hotel { Hotel, is_known_on, is_upgraded }
+import ./hotel { Hotel, can_do, is_known_on, is_upgraded }
 import ./rating {
   Rating, band_only_falls, earns, expired_is_no_better, known_is_no_better, later_work_is_no_worse,
   no_worse_earns_no_less, reaches,
@@ -33,6 +33,9 @@ pub Proposal is Json { tag = :member("outcome") }
 pub fn propose(scheme: Scheme, hotel: Hotel, day: time.Date, budget: Cost? = none) -> Proposal {
   claim (result is :top_band) == earns(Rating { scheme, hotel, day }, scheme.bands.size)
 
+  // A plan has only jobs that the hotel has estimates for, and fits only rooms that are free.
+  claim if result is :affordable(plan) | :over_budget(plan) { can_do(hotel, plan.steps) }
+
   // Carrying out a plan earns the band that it promises, which is a higher one.
   claim if result is :affordable(plan) | :over_budget(plan) {
     earns(Rating { scheme, hotel: carried_out(hotel, plan.steps, day), day }, plan.stars)
@@ -53,6 +56,13 @@ pub fn propose(scheme: Scheme, hotel: Hotel, day: time.Date, budget: Cost? = non
       and (result is :over_budget(_)) == (budget is some(limit) and plan.cost > limit)
   }
 
+  // What's called out of reach is the next star, with what the hotel lacks after `every_job`.
+  claim if result is :out_of_reach(left) {
+    at_best = carried_out(hotel, every_job(hotel), day)
+    earns(Rating { scheme, hotel, day }, left.stars - 1)
+      and is_shortfall(Rating { scheme, hotel: at_best, day }, left)
+  }
+
   rating = Rating { scheme, hotel, day }
   next = rating.stars() + 1
   if next > scheme.bands.size { return :top_band }
@@ -61,10 +71,12 @@ pub fn propose(scheme: Scheme, hotel: Hotel, day: time.Date, budget: Cost? = non
     return :out_of_reach(shortfall(Rating { scheme, hotel: at_best, day }, next))
   }
 
-  // The search only proposes. The promise comes from assessing the upgraded hotel like any other.
+  // So the panic in `carried_out` isn't what makes a plan's claims true.
+  prove can_do(hotel, steps)
+
+  // The route may earn more than the next star, so the upgraded hotel is assessed like any other.
   upgraded = carried_out(hotel, steps, day)
   stars = Rating { scheme, hotel: upgraded, day }.stars()
-  if stars < next { panic("the route doesn't reach its band") }
 
   spec finished = upgraded
   known = upgraded.as_known_on(day)
