@@ -5,9 +5,9 @@ import json { Json }
 import time
 import ./area {
   Area, Listing, Rooms, Terms, are_apart, area_gains_add_up, area_has_rooms_for_both, gain_in,
-  has_rooms_for, is_known_area, is_upgraded_area, known_area_counts, known_area_fades,
-  later_work_counts, rooms_added, rooms_counted, rooms_counted_after, steps_lose_nothing,
-  upgraded_area_counts, rooms_listed, upgraded_rooms,
+  has_rooms_for, is_known_area, is_same_place, is_upgraded_area, known_area_counts,
+  known_area_fades, later_work_counts, rooms_added, rooms_counted, rooms_counted_after,
+  steps_lose_nothing, upgraded_area_counts, rooms_listed, upgraded_rooms,
 }
 import ./evidence { Evidence }
 import ./scheme { Name, Scope }
@@ -76,6 +76,13 @@ pub Problem is Shown {
 }
 
 pub fn Hotel.new(inventory: Inventory) -> Hotel {
+  // A hotel has just what its inventory says: first for the whole of it, and then by room type.
+  claim if succeeds {
+    result.name == inventory.name
+      and result.open == inventory.open
+      and has_areas(result.areas, inventory, inventory.room_types)
+  }
+
   if inventory.room_types.is_empty() { fail Problem.no_rooms }
   if inventory.facilities.first_where(entry => entry.rooms is not none) is some(entry) {
     fail Problem.rooms_of_hotel_facility(entry.name)
@@ -83,7 +90,8 @@ pub fn Hotel.new(inventory: Inventory) -> Hotel {
 
   var areas: List<Area> = [furnished(Area.whole_hotel(inventory.estimates), inventory.facilities)]
   var names = Set<Name>(), rooms: u32 = 0
-  for room_type in inventory.room_types {
+  for done, room_type in inventory.room_types {
+    invariant has_areas(areas, inventory, inventory.room_types[..done])
     invariant are_distinct(areas)
     invariant every past in areas {
       if past.room_type is some(name) { names.has(name) }
@@ -101,10 +109,39 @@ pub fn Hotel.new(inventory: Inventory) -> Hotel {
 
 pub fn Hotel.from_json(source: [u8]) -> Hotel { Hotel.new(json.decode_strict<Inventory>(source)) }
 
-fn furnished(take area: Area, entries: [Entry]) -> Area {
-  claim if succeeds { result.room_type == old area.room_type }
+spec fn has_areas(areas: [Area], inventory: Inventory, room_types: [RoomType]) -> Bool {
+  areas.size == room_types.size + 1
+    and areas[0].room_type is none
+    and areas[0].size == 1
+    and areas[0].estimates == inventory.estimates
+    and lists(areas[0], inventory.facilities)
+    and every at, room_type in room_types { is_room_type(areas[at + 1], room_type) }
+}
 
-  for entry in entries {
+spec fn is_room_type(area: Area, room_type: RoomType) -> Bool {
+  area.room_type == room_type.name
+    and area.size == room_type.rooms
+    and area.estimates == room_type.estimates
+    and lists(area, room_type.facilities)
+}
+
+spec fn lists(area: Area, entries: [Entry]) -> Bool {
+  area.listings.size == entries.size and every at, entry in entries {
+    listing = area.listings[at]
+    listing.facility == entry.name
+      and listing.rooms == (entry.rooms else area.size)
+      and listing.open == entry.open
+      and listing.evidence == entry.evidence
+  }
+}
+
+fn furnished(take area: Area, entries: [Entry]) -> Area {
+  proved require area.listings.is_empty()
+  claim if succeeds { is_same_place(result, old area) and lists(result, entries) }
+
+  for done, entry in entries {
+    invariant is_same_place(area, old area) and lists(area, entries[..done])
+
     area.add(Listing {
       facility: entry.name,
       rooms: entry.rooms else area.size,

@@ -74,6 +74,20 @@ pub Problem is Shown {
 pub fn Award.standard(self) -> Standard { Standard { facility: @facility, percent: @percent } }
 
 pub fn Scheme.new(take criteria: Criteria) -> Scheme {
+  spec written = old criteria
+
+  // A scheme asks for just what staff wrote, and its bands are in order of their stars.
+  claim if succeeds {
+    result.evidence_valid_days == written.evidence_valid_days
+      and identical(result.facilities, written.facilities)
+      and result.groups == written.groups
+      and result.bands == written.bands
+  }
+
+  claim if succeeds {
+    every at, band in result.bands { band.stars == at + 1 }
+  }
+
   if criteria.bands.is_empty() { fail Problem.misnumbered_bands }
   for at, band in criteria.bands {
     if band.stars != at + 1 { fail Problem.misnumbered_bands }
