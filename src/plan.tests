@@ -72,6 +72,21 @@ test "a promise can run to the end of the calendar" {
     and plan.holds_until == date("9999-12-31")
 }
 
+test "evidence may last for a single day, or for longer than the calendar" {
+  hotel = Hotel.new(Inventory { ..inn([]), estimates: [install("reception", 1)] })
+  (valid_days, from, until) =
+    each((0, "2027-01-07", "2027-01-07"), (4_294_967_295, "0000-01-01", "9999-12-31"))
+
+  small = small_scheme()
+  scheme = Scheme.new(Criteria {
+    evidence_valid_days: u32(valid_days),
+    facilities: small.facilities,
+    bands: small.bands,
+  })
+
+  expect propose(scheme, hotel, date(from)) is :affordable(plan) and plan.holds_until == date(until)
+}
+
 // Checks a proposal for a small random hotel against both models, and says what kind it was.
 fn check_against_model(seed: u64) -> Text {
   var rng = random.new(seed)

@@ -87,6 +87,21 @@ def carry_out(hotel, step):
                 entry["open"] += "," + job["open"]
 
 
+def check_coverage(hotel, assessment):
+    """All the evidence here is current, and a season is the whole year or falls short of it."""
+    covered = dict.fromkeys(in_rooms, 0)
+    for room_type in hotel["room_types"]:
+        for entry in room_type["facilities"]:
+            if "jan-dec" in entry["open"] and any(e["kind"] != "photo" for e in entry["evidence"]):
+                covered[entry["name"]] += entry["rooms"]
+
+    total = sum(room_type["rooms"] for room_type in hotel["room_types"])
+    assert assessment["coverage"] == [
+        {"facility": name, "share": {"covered": rooms, "total": total}}
+        for name, rooms in covered.items()
+    ]
+
+
 with open("scheme.json", "w") as file:
     json.dump(make_scheme(), file)
 
@@ -101,5 +116,6 @@ while result["proposal"]["outcome"] != "top_band":
     assert review(hotel, plan["holds_until"])["assessment"]["stars"] == plan["stars"]
     result = review(hotel, TODAY)
     assert result["assessment"]["stars"] == plan["stars"]
+    check_coverage(hotel, result["assessment"])
 
 assert result["assessment"]["stars"] == 5
