@@ -3,9 +3,9 @@ part proofs/area, proofs/area_gains, proofs/area_over_time
 
 import json { Json }
 import time
-import ./evidence { Evidence, ordered_by_number }
+import ./evidence { Evidence }
 import ./scheme { Facility, Name, Scope }
-import ./season { Season, longer_serves }
+import ./season { Season }
 import ./upgrade { Estimate, Step }
 
 pub type Rooms = u32 where it >= 1
@@ -38,7 +38,7 @@ pub spec fn counts(listing: Listing, terms: Terms) -> Bool {
   listing.facility == terms.name and is_backed(listing.open, listing.evidence, terms)
 }
 
-pub spec fn is_backed(open: Season, items: [Evidence], terms: Terms) -> Bool {
+spec fn is_backed(open: Season, items: [Evidence], terms: Terms) -> Bool {
   open.serves(terms.hotel_open, terms.facility.min_months) and is_shown(items, terms)
 }
 
@@ -182,7 +182,7 @@ pub spec fn listed(listings: [Listing], name: Name) -> [Listed] {
 }
 
 // A job gives its facility the rooms, the months or the evidence that it offers, and nothing more.
-pub spec fn after_step(before: [Listed], step: Step, day: time.Date) -> [Listed] {
+spec fn after_step(before: [Listed], step: Step, day: time.Date) -> [Listed] {
   match step.estimate {
     :install(job) => {
       item = Evidence { kind: job.evidence, date: day }
@@ -256,9 +256,6 @@ pub fn Area.carry_out(edit self, step: Step, day: time.Date) {
   }
 
   spec was = old @listings
-  prove if step.estimate is not :install(_) {
-    every at in 0..was.size { is_mended(was[at], @listings[at], step, day) }
-  }
 
   prove every name: Name {
     listed(@listings, name)

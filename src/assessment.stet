@@ -95,8 +95,6 @@ fn scores(rating: Rating) -> List<Score> {
 
     invariant found.size == earning.size
     invariant every at, score in found { is_score(rating, earning[at], score) }
-    invariant found.sum(score => score.award.points)
-      == rating.scheme.groups[..done].sum(past => best_points(rating, past.awards))
 
     if rating.best_award(group) is some(award) { found.push(Score { group: group.name, award }) }
   }

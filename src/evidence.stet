@@ -20,9 +20,3 @@ pub fn Evidence.is_current(self, day: time.Date, valid_days: u32) -> Bool {
 
   0 <= time.days_between(@date, day) <= valid_days
 }
-
-pub proof fn ordered_by_number(a: time.Date, b: time.Date) {
-  claim (a <= b) == (a.day_number() <= b.day_number())
-
-  time.epoch_day_is_monotonic(b, a)
-}

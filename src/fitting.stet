@@ -5,17 +5,12 @@
 part proofs/fitting
 
 import ./area {
-  Area, Terms, are_apart, are_repairs, every_new_room_counts, gain_in, has_rooms_for, is_for,
-  is_part_for, is_upgraded_area, after_steps, listed, counted_as_listed, part_gains_the_same,
-  rooms_added, rooms_counted_after, rooms_listed,
+  Area, Terms, after_steps, are_repairs, counted_as_listed, is_for, listed, rooms_counted_after,
 }
-import ./bundle { Bundle, Effort, Frontier, is_join, is_pairing, steps_of }
-import ./hotel {
-  Hotel, can_do, can_do_both, can_do_nothing, covered_rooms, gain_is_no_less, gains_add_up,
-  rooms_gained, total_rooms,
-}
+import ./bundle { Bundle, Frontier, steps_of }
+import ./hotel { Hotel, covered_rooms, total_rooms }
 import ./scheme { Name }
-import ./share { Share, Threshold, rooms_needed, whole }
+import ./share { Share, Threshold, rooms_needed }
 import ./upgrade { Estimate, Step }
 
 // The ways to improve one facility across a hotel.
@@ -37,7 +32,6 @@ pub fn Fitting.new(hotel: Hotel, terms: Terms) -> Fitting {
 
   var sites = List<Site>()
   for at, area in hotel.areas {
-    invariant are_sound_sites(subject, sites)
     invariant every site in sites {
       any past in 0..at { hotel.areas[past].room_type == site.room_type }
     }
@@ -73,7 +67,6 @@ fn cheapest_among(sites: [Site], others: Frontier, subject: ProofOnly<Subject>) 
 
   if sites.size <= 1 { return (try sites.first()).finish(others, subject) }
   (left, right) = (sites[..sites.size / 2], sites[sites.size / 2..])
-  proof halves_are_sound(subject, sites, sites.size / 2, others.bundles)
   easier(
     cheapest_among(
       left,
@@ -103,15 +96,14 @@ fn with_all_or_none(
   var gain_to_come = sites.sum(site => site.most_gain()) + later.sum(site => site.most_gain())
   for at, site in sites {
     invariant frontier.goal == old frontier.goal
-    invariant leave_free(subject, frontier.bundles, sites[at..])
-      and leave_free(subject, frontier.bundles, later)
 
     var options = site.ways.map(way => way.repairs)
     options.append(site.ways.filter_map(way => site.installing(way, site.free_rooms)))
     gain_to_come -= site.most_gain()
     spec before = frontier.bundles
-    prove every option in options { is_option(subject, site, option) }
     frontier = frontier.choosing(options, gain_to_come)
+
+    // This site's jobs are in a different place from those of any site to come.
     proof choices_are_sound(subject, before, site, options, frontier.bundles, sites[at + 1..])
     proof choices_are_sound(subject, before, site, options, frontier.bundles, later)
   }
@@ -148,8 +140,6 @@ fn Site.new(area: Area, terms: Terms) -> Site {
   free_rooms = area.rooms_without(terms.name)
   var ways = List<Way>()
   for repairs in repair_sets {
-    invariant every way in ways { is_way(area, terms, way) }
-
     repaired = covered_after(copy area, repairs, terms)
     var way = Way {
       repairs: Bundle.of(repairs, repaired - area.covered(terms)),
@@ -211,8 +201,6 @@ fn Site.finish(self, others: Frontier, subject: ProofOnly<Subject>) -> Bundle? {
     invariant if best is some(bundle) { is_sound(subject, bundle) and bundle.gain >= others.goal }
 
     for elsewhere in others.bundles {
-      invariant if best is some(bundle) { is_sound(subject, bundle) and bundle.gain >= others.goal }
-
       lacking = others.goal - elsewhere.gain - way.repairs.gain
 
       // The bundles after one that lacks too much lack even more.

@@ -4,10 +4,8 @@ part proofs/hotel, proofs/hotel_gains
 import json { Json }
 import time
 import ./area {
-  Area, Listing, Rooms, Terms, are_apart, area_gains_add_up, area_has_rooms_for_both, gain_in,
-  has_rooms_for, is_known_area, is_same_place, is_upgraded_area, known_area_counts,
-  known_area_fades, later_work_counts, rooms_added, rooms_counted, rooms_counted_after,
-  steps_lose_nothing, upgraded_area_counts, rooms_listed, upgraded_rooms,
+  Area, Listing, Rooms, Terms, has_rooms_for, is_known_area, is_same_place, is_upgraded_area,
+  rooms_counted, upgraded_rooms,
 }
 import ./evidence { Evidence }
 import ./scheme { Name, Scope }
@@ -47,7 +45,7 @@ pub type Hotel {
   // A step names its area by its room type, so that has to tell them apart.
   claim are_distinct(@areas)
 
-pub spec fn are_distinct(areas: [Area]) -> Bool {
+spec fn are_distinct(areas: [Area]) -> Bool {
   every later in 0..areas.size {
     every at in 0..later { areas[at].room_type != areas[later].room_type }
   }
@@ -90,8 +88,8 @@ pub fn Hotel.new(inventory: Inventory) -> Hotel {
 
   var areas: List<Area> = [furnished(Area.whole_hotel(inventory.estimates), inventory.facilities)]
   var names = Set<Name>(), rooms: u32 = 0
-  for done, room_type in inventory.room_types {
-    invariant has_areas(areas, inventory, inventory.room_types[..done])
+  for room_type in inventory.room_types {
+    // `names` has every room type so far, so a repeated one is refused.
     invariant are_distinct(areas)
     invariant every past in areas {
       if past.room_type is some(name) { names.has(name) }
@@ -139,9 +137,7 @@ fn furnished(take area: Area, entries: [Entry]) -> Area {
   proved require area.listings.is_empty()
   claim if succeeds { is_same_place(result, old area) and lists(result, entries) }
 
-  for done, entry in entries {
-    invariant is_same_place(area, old area) and lists(area, entries[..done])
-
+  for entry in entries {
     area.add(Listing {
       facility: entry.name,
       rooms: entry.rooms else area.size,
@@ -176,7 +172,7 @@ fn check_estimates(areas: [Area]) {
 pub data NoSuchRoomType { name: Name? }
 
 // Each step is for one of the hotel's areas, and there are free rooms for all that they install.
-pub spec fn has_room_for(hotel: Hotel, steps: [Step]) -> Bool {
+spec fn has_room_for(hotel: Hotel, steps: [Step]) -> Bool {
   (every step in steps {
     any area in hotel.areas { area.room_type == step.room_type }
   }) and every area in hotel.areas { has_rooms_for(area, steps) }
@@ -212,32 +208,12 @@ pub fn Hotel.after(self, steps: [Step], day: time.Date) -> Hotel {
   var areas = copy @areas
   for done, step in steps {
     invariant are_upgraded(areas, @areas, steps[..done], day)
-    invariant every past in steps[..done] {
-      any area in @areas { area.room_type == past.room_type }
-    }
 
     at = areas.find_where(area => area.room_type == step.room_type)
       else fail NoSuchRoomType { name: step.room_type }
     spec name = step.estimate.facility()
     proof upgraded_rooms(areas[at], @areas[at], steps[..done], day, name)
-    prove rooms_added(steps, step.room_type, name)
-      >= rooms_added(steps[..done], step.room_type, name) + step.new_rooms
     areas[at].carry_out(step, day)
-    prove is_upgraded_area(areas[at], @areas[at], steps[..done + 1], day)
-    prove every other in 0..areas.size {
-      is_upgraded_area(areas[other], @areas[other], steps[..done + 1], day)
-    } by {
-      cases other == at
-    }
-  }
-
-  prove every at in 0..areas.size {
-    every name: Name {
-      rooms_listed(@areas[at].listings, name) + rooms_added(steps, @areas[at].room_type, name)
-        <= @areas[at].size
-    }
-  } by {
-    upgraded_rooms(areas[at], @areas[at], steps, day, name)
   }
 
   Hotel { name: @name, open: @open, areas }

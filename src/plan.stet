@@ -4,12 +4,8 @@ part proofs/plan
 import json { Json }
 import time
 import ./assessment { Shortfall, is_shortfall, shortfall }
-import ./evidence { ordered_by_number }
-import ./hotel { Hotel, can_do, is_known_on, is_upgraded }
-import ./rating {
-  Rating, band_only_falls, earns, expired_is_no_better, known_is_no_better, later_work_is_no_worse,
-  no_worse_earns_no_less, reaches,
-}
+import ./hotel { Hotel, can_do, is_upgraded }
+import ./rating { Rating, earns, reaches }
 import ./route { cheapest_route }
 import ./scheme { Scheme }
 import ./upgrade { Cost, Money, Step }
@@ -133,7 +129,6 @@ fn last_day_with(stars: Size, scheme: Scheme, hotel: Hotel, from: time.Date) -> 
     if rating.stars() >= stars { kept = middle } else { lost = middle }
   }
 
-  proof time.date_round_trip_from_day(kept)
   time.Date.from_day_number(kept)
 }
 

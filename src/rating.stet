@@ -3,10 +3,7 @@ part proofs/rating
 
 import time
 import ./area { Terms }
-import ./hotel {
-  Hotel, covered_rooms, is_known_on, is_upgraded, known_covers, known_fades, later_work_covers,
-  total_rooms, upgraded_covers,
-}
+import ./hotel { Hotel, covered_rooms, total_rooms }
 import ./scheme { Award, Band, Facility, Group, Name, Scheme, Standard }
 import ./share { Share, Threshold, whole }
 import ./upgrade { Step }
@@ -156,6 +153,8 @@ pub proof fn work_never_costs_a_star(before: Rating, steps: [Step], work_day: ti
   if before.hotel.after(steps, work_day) returns hotel {
     spec after = Rating { scheme: before.scheme, hotel, day: before.day }
     upgrade_is_no_worse(after, before, steps, work_day)
+
+    // Points and bands depend only on which standards are met.
     no_worse_earns_no_less(after, before)
   }
 }

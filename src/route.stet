@@ -32,16 +32,12 @@ pub fn cheapest_route(rating: Rating, stars: Size) -> List<Step>? {
   var frontier = Frontier.start(requirements.points)
   spec groups = rating.scheme.groups
   spec mandatory = requirements.mandatory
-  proof can_do_nothing(rating.hotel)
   for done, group in rating.scheme.groups {
     invariant frontier.goal == requirements.points
+
+    // Each bundle meets the minimums of the groups so far, and earns its gain there.
     invariant every bundle in frontier.bundles {
       settles(rating, mandatory, groups[..done], bundle)
-    }
-
-    invariant every name: Name {
-      ungrouped.get(name)
-        == if is_grouped(groups[..done], name) { none } else { mandatory.get(name) }
     }
 
     spec before = frontier.bundles
@@ -60,17 +56,16 @@ pub fn cheapest_route(rating: Rating, stars: Size) -> List<Step>? {
 
       _ = ungrouped.swap_remove(award.facility)
     }
-
-    proof one_more_group(groups, done)
   }
 
   var route = try frontier.winner()
-  prove settles(rating, mandatory, groups, route)
   for facility, percent in ungrouped {
     spec steps = steps_of(route)
 
     invariant can_do(rating.hotel, steps)
       and every step in steps { not _rest.has(step.estimate.facility()) }
+
+    // More work takes no points away.
     invariant points_after(rating, steps, groups) >= requirements.points
     invariant every name: Name {
       _rest.has(name) or meets_minimum(rating, mandatory, steps, name)

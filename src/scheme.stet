@@ -96,10 +96,6 @@ pub fn Scheme.new(take criteria: Criteria) -> Scheme {
 
   var group_of = Map<Name, Int>()
   for at, group in criteria.groups {
-    invariant every past in 0..at {
-      every award in criteria.groups[past].awards { group_of.get(award.facility) == past }
-    }
-
     for done, award in group.awards {
       invariant every past in 0..at {
         every other in criteria.groups[past].awards { group_of.get(other.facility) == past }

@@ -1,5 +1,7 @@
 part of area
 
+import ../season { longer_serves }
+
 // What a job to extend or verify does to one listing.
 spec fn is_mended(before: Listing, after: Listing, step: Step, day: time.Date) -> Bool {
   if before.facility != step.estimate.facility() { return after == before }
@@ -26,8 +28,6 @@ proof fn all_mended(before: [Listing], after: [Listing], step: Step, day: time.D
     last = before.size - 1
     all_mended(before[..last], after[..last], step, day, name)
     listed_last(before, name)
-    listed_last(after, name)
-    prove is_mended(before[last], after[last], step, day)
   }
 }
 
@@ -45,7 +45,7 @@ proof fn listed_last(listings: [Listing], name: Name) {
       }
 }
 
-pub proof fn listed_rooms(listings: [Listing], name: Name) {
+proof fn listed_rooms(listings: [Listing], name: Name) {
   claim listed(listings, name).sum(each => each.rooms) == rooms_listed(listings, name)
 }
 
@@ -58,7 +58,6 @@ proof fn rooms_after_steps(area: Area, name: Name, steps: [Step], day: time.Date
   claim after_steps(area, name, steps, day).sum(each => each.rooms)
     == rooms_listed(area.listings, name) + rooms_added(steps, area.room_type, name)
 
-  listed_rooms(area.listings, name)
   if steps.last() is some(last) {
     rooms_after_steps(area, name, steps[..steps.size - 1], day)
     rooms_after_step(after_steps(area, name, steps[..steps.size - 1], day), last, day)
@@ -71,11 +70,10 @@ pub proof fn upgraded_rooms(after: Area, before: Area, steps: [Step], day: time.
   claim rooms_listed(after.listings, name)
     == rooms_listed(before.listings, name) + rooms_added(steps, before.room_type, name)
 
-  listed_rooms(after.listings, name)
   rooms_after_steps(before, name, steps, day)
 }
 
-pub spec fn rooms_backed(items: [Listed], terms: Terms) -> Int {
+spec fn rooms_backed(items: [Listed], terms: Terms) -> Int {
   items.sum(each => if is_backed(each.open, each.evidence, terms) { each.rooms } else { 0 })
 }
 
@@ -88,10 +86,7 @@ pub proof fn counted_as_listed(listings: [Listing], terms: Terms) {
   claim rooms_backed(listed(listings, terms.name), terms)
     == listings.sum(listing => if counts(listing, terms) { Int(listing.rooms) } else { 0 })
 
-  if listings.size > 0 {
-    counted_as_listed(listings[..listings.size - 1], terms)
-    listed_last(listings, terms.name)
-  }
+  if listings.size > 0 { counted_as_listed(listings[..listings.size - 1], terms) }
 }
 
 pub proof fn upgraded_area_counts(
@@ -104,8 +99,6 @@ pub proof fn upgraded_area_counts(
   require is_upgraded_area(after, before, steps, day)
 
   claim rooms_counted(after, terms) == rooms_counted_after(before, terms, steps, day)
-
-  counted_as_listed(after.listings, terms)
 }
 
 proof fn step_loses_nothing(before: [Listed], step: Step, day: time.Date, terms: Terms) {
@@ -115,19 +108,13 @@ proof fn step_loses_nothing(before: [Listed], step: Step, day: time.Date, terms:
     spec rest = before[..before.size - 1]
     spec mended = after_step(before, step, day)[rest.size]
     step_loses_nothing(rest, step, day, terms)
-    prove after_step(before, step, day) == after_step(rest, step, day) + [mended]
     longer_serves(last.open, mended.open, terms.hotel_open, terms.facility.min_months)
-    prove every at, item in last.evidence { mended.evidence[at] == item }
-    prove if is_backed(last.open, last.evidence, terms) {
-      is_backed(mended.open, mended.evidence, terms)
-    }
   }
 }
 
 pub proof fn steps_lose_nothing(area: Area, terms: Terms, steps: [Step], day: time.Date) {
   claim rooms_counted_after(area, terms, steps, day) >= rooms_counted(area, terms)
 
-  counted_as_listed(area.listings, terms)
   if steps.last() is some(last) {
     steps_lose_nothing(area, terms, steps[..steps.size - 1], day)
     step_loses_nothing(

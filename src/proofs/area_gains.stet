@@ -5,7 +5,7 @@ pub spec fn gain_in(area: Area, terms: Terms, steps: [Step]) -> Int {
   rooms_counted_after(area, terms, steps, terms.day) - rooms_counted(area, terms)
 }
 
-pub spec fn touches(steps: [Step], room_type: Name?, name: Name) -> Bool {
+spec fn touches(steps: [Step], room_type: Name?, name: Name) -> Bool {
   any step in steps { is_for(step, room_type, name) }
 }
 
@@ -26,7 +26,6 @@ proof fn others_change_nothing(area: Area, name: Name, a: [Step], b: [Step], day
 
   if b.size > 0 {
     others_change_nothing(area, name, a, b[..b.size - 1], day)
-    prove (a + b)[..a.size + b.size - 1] == a + b[..b.size - 1]
   } else {
     untouched_is_unchanged(area, name, a, day)
   }
@@ -42,11 +41,10 @@ proof fn untouched_is_unchanged(area: Area, name: Name, steps: [Step], day: time
   }
 }
 
-pub proof fn untouched_gains_nothing(area: Area, terms: Terms, steps: [Step]) {
+proof fn untouched_gains_nothing(area: Area, terms: Terms, steps: [Step]) {
   claim if not touches(steps, area.room_type, terms.name) { gain_in(area, terms, steps) == 0 }
 
   untouched_is_unchanged(area, terms.name, steps, terms.day)
-  counted_as_listed(area.listings, terms)
 }
 
 pub proof fn area_gains_add_up(area: Area, terms: Terms, a: [Step], b: [Step]) {
@@ -56,26 +54,6 @@ pub proof fn area_gains_add_up(area: Area, terms: Terms, a: [Step], b: [Step]) {
 
   others_change_nothing(area, terms.name, a, b, terms.day)
   untouched_gains_nothing(area, terms, a)
-  untouched_gains_nothing(area, terms, b)
-}
-
-pub proof fn untouched_adds_nothing(steps: [Step], room_type: Name?, name: Name) {
-  claim touches(steps, room_type, name) or rooms_added(steps, room_type, name) == 0
-}
-
-pub proof fn area_has_rooms_for_both(area: Area, a: [Step], b: [Step]) {
-  require are_apart(a, b) and has_rooms_for(area, a) and has_rooms_for(area, b)
-
-  claim has_rooms_for(area, a + b)
-
-  prove every name: Name {
-    rooms_listed(area.listings, name) + rooms_added(a + b, area.room_type, name) <= area.size
-  } by {
-    untouched_adds_nothing(a, area.room_type, name)
-    untouched_adds_nothing(b, area.room_type, name)
-    prove rooms_added(a + b, area.room_type, name)
-      == rooms_added(a, area.room_type, name) + rooms_added(b, area.room_type, name)
-  }
 }
 
 // What `Area.only` gives.
@@ -101,9 +79,7 @@ pub proof fn part_gains_the_same(few: Area, all: Area, terms: Terms, steps: [Ste
   }
 
   counted_as_listed(few.listings, terms)
-  counted_as_listed(all.listings, terms)
   listed_rooms(few.listings, terms.name)
-  listed_rooms(all.listings, terms.name)
 }
 
 // Jobs to extend or verify this facility, which the area has estimates for.
@@ -171,9 +147,7 @@ pub proof fn every_new_room_counts(
 
   claim gain_in(area, terms, [step] + repairs) == gain_in(area, terms, repairs) + step.new_rooms
 
-  installed_is_apart(area, terms.name, trial, repairs, terms.day)
   installed_is_apart(area, terms.name, step, repairs, terms.day)
   installed_alike(step, trial, repairs, terms.day)
-  prove rooms_backed(installed(trial, repairs, terms.day), terms) > 0
   prove rooms_backed(installed(step, repairs, terms.day), terms) == step.new_rooms
 }

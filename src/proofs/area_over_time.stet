@@ -12,12 +12,6 @@ pub proof fn known_area_counts(known: Area, area: Area, day: time.Date, terms: T
       and (terms.day != day
         or is_shown(known.listings[at].evidence, terms)
         or not is_shown(listing.evidence, terms))
-  } by {
-    prove every item in listing.evidence {
-      (item.date <= day) == (item.date.day_number() <= day.day_number())
-    } by {
-      ordered_by_number(item.date, day)
-    }
   }
 }
 
@@ -39,13 +33,6 @@ pub proof fn known_area_fades(
     rooms_counted(known, then) == 0
   }
 
-  prove every at, listing in known.listings {
-    every item in listing.evidence { item.date.day_number() <= day.day_number() }
-  } by {
-    prove is_known_listing(listing, area.listings[at], day)
-    ordered_by_number(item.date, day)
-  }
-
   prove every listing in known.listings { counts(listing, terms) or not counts(listing, then) }
   prove every listing in known.listings {
     later.day_number() <= day.day_number() + terms.evidence_valid_days or not counts(listing, then)
@@ -61,10 +48,6 @@ spec fn is_as_well_shown(a: [Listed], b: [Listed], terms: Terms) -> Bool {
   }
 }
 
-proof fn shown_with(items: [Evidence], item: Evidence, terms: Terms) {
-  claim is_shown(items + [item], terms) == (is_shown(items, terms) or is_shown([item], terms))
-}
-
 proof fn later_step_is_as_well_shown(
   a: [Listed],
   b: [Listed],
@@ -77,25 +60,6 @@ proof fn later_step_is_as_well_shown(
   require day.day_number() <= later.day_number() <= terms.day.day_number()
 
   claim is_as_well_shown(after_step(a, step, later), after_step(b, step, day), terms)
-
-  match step.estimate {
-    :install(job) => {
-      prove is_shown([Evidence { kind: job.evidence, date: later }], terms)
-        or not is_shown([Evidence { kind: job.evidence, date: day }], terms)
-    }
-    :extend(_) => {}
-    :verify(job) => {
-      spec newer = Evidence { kind: job.evidence, date: later }
-      spec older = Evidence { kind: job.evidence, date: day }
-      prove is_shown([newer], terms) or not is_shown([older], terms)
-      prove every at in 0..a.size {
-        is_shown(a[at].evidence + [newer], terms) or not is_shown(b[at].evidence + [older], terms)
-      } by {
-        shown_with(a[at].evidence, newer, terms)
-        shown_with(b[at].evidence, older, terms)
-      }
-    }
-  }
 }
 
 // Work that's put off leaves newer evidence, so from then on it counts for as much.
@@ -128,10 +92,4 @@ pub proof fn later_work_counts(
       terms,
     )
   }
-
-  prove is_as_well_shown(
-    after_steps(area, terms.name, steps, later),
-    after_steps(area, terms.name, steps, day),
-    terms,
-  )
 }

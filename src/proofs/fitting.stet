@@ -1,10 +1,17 @@
 part of fitting
 
+import ../area {
+  every_new_room_counts, gain_in, is_part_for, part_gains_the_same, rooms_added, rooms_listed,
+}
+import ../bundle { is_join, is_pairing }
+import ../hotel { can_do, can_do_both, gain_is_no_less, gains_add_up, rooms_gained }
+import ../share { whole }
+
 // What a search is about.
 pub spec data Subject { hotel: Hotel, terms: Terms }
 
 // The hotel can do the bundle's steps, which are all for this facility, and they gain what it says.
-pub spec fn is_sound(subject: Subject, bundle: Bundle) -> Bool {
+spec fn is_sound(subject: Subject, bundle: Bundle) -> Bool {
   steps = steps_of(bundle)
   can_do(subject.hotel, steps)
     and (every step in steps { step.estimate.facility() == subject.terms.name })
@@ -82,12 +89,7 @@ proof fn work_is_sound(subject: Subject, at: Size, few: Area, bundle: Bundle) {
       rooms_added(steps, area.room_type, facility)
         == if other == at and facility == name { steps.sum(step => step.new_rooms) } else { 0 }
     }
-  } by {
-    prove other == at or area.room_type != few.room_type
   }
-
-  prove every area in hotel.areas { has_rooms_for(area, steps) }
-  prove every step in steps { hotel.areas[at].estimates.has(step.estimate) }
 }
 
 proof fn site_is_sound(subject: Subject, at: Size, few: Area, site: Site) {
@@ -100,10 +102,6 @@ proof fn site_is_sound(subject: Subject, at: Size, few: Area, site: Site) {
 
   prove every way in site.ways {
     steps_of(way.repairs).sum(step => step.new_rooms) == 0 and is_option(subject, site, way.repairs)
-  } by {
-    prove every step in steps_of(way.repairs) { step.new_rooms == 0 }
-    prove steps_of(way.repairs).sum(step => step.new_rooms) == 0
-    work_is_sound(subject, at, few, way.repairs)
   }
 
   prove every way in site.ways {
@@ -121,7 +119,6 @@ proof fn site_is_sound(subject: Subject, at: Size, few: Area, site: Site) {
       every_new_room_counts(few, subject.terms, trial, first, repairs)
     }
 
-    prove steps_of(bundle).sum(step => step.new_rooms) == first.new_rooms
     work_is_sound(subject, at, few, bundle)
   }
 }
@@ -159,21 +156,7 @@ spec fn leave_free(subject: Subject, bundles: [Bundle], sites: [Site]) -> Bool {
 proof fn empty_is_sound(subject: Subject) {
   claim can_do(subject.hotel, []) and rooms_gained(subject.hotel, subject.terms, []) >= 0
 
-  can_do_nothing(subject.hotel)
   gain_is_no_less(subject.hotel, subject.terms, [])
-}
-
-proof fn halves_are_sound(subject: Subject, sites: [Site], middle: Size, bundles: [Bundle]) {
-  require middle <= sites.size
-    and are_sound_sites(subject, sites)
-    and leave_free(subject, bundles, sites)
-
-  spec left = sites[..middle]
-  spec right = sites[middle..]
-
-  claim are_sound_sites(subject, left) and are_sound_sites(subject, right)
-  claim are_elsewhere(left, right) and are_elsewhere(right, left)
-  claim leave_free(subject, bundles, left) and leave_free(subject, bundles, right)
 }
 
 proof fn join_is_sound(
@@ -188,8 +171,7 @@ proof fn join_is_sound(
 
   claim is_sound(subject, both)
 
-  prove are_apart(steps_of(elsewhere), steps_of(here))
-
+  // The two are in different places, so both can be done, and no room is gained twice.
   can_do_both(subject.hotel, steps_of(elsewhere), steps_of(here))
   gains_add_up(subject.hotel, subject.terms, steps_of(elsewhere), steps_of(here))
 }

@@ -1,7 +1,12 @@
 part of hotel
 
+import ../area {
+  known_area_counts, known_area_fades, later_work_counts, rooms_counted_after, steps_lose_nothing,
+  upgraded_area_counts,
+}
+
 // The rooms in which a facility will count, once the steps are done on `day`.
-pub spec fn covered_rooms_after(hotel: Hotel, terms: Terms, steps: [Step], day: time.Date) -> Int {
+spec fn covered_rooms_after(hotel: Hotel, terms: Terms, steps: [Step], day: time.Date) -> Int {
   hotel.areas.sum(area => if area.scope() == terms.facility.scope {
     rooms_counted_after(area, terms, steps, day)
   } else {

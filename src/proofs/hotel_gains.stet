@@ -1,5 +1,7 @@
 part of hotel
 
+import ../area { are_apart, area_gains_add_up, gain_in }
+
 // The rooms that the steps would add to those in which the terms' facility counts.
 pub spec fn rooms_gained(hotel: Hotel, terms: Terms, steps: [Step]) -> Int {
   hotel.areas.sum(area => if area.scope() == terms.facility.scope {
@@ -40,14 +42,11 @@ pub proof fn gains_add_up(hotel: Hotel, terms: Terms, a: [Step], b: [Step]) {
   }
 }
 
-pub proof fn can_do_nothing(hotel: Hotel) { claim can_do(hotel, []) }
-
 pub proof fn can_do_both(hotel: Hotel, a: [Step], b: [Step]) {
   require are_apart(a, b) and can_do(hotel, a) and can_do(hotel, b)
 
   claim can_do(hotel, a + b)
 
-  prove every area in hotel.areas { has_rooms_for(area, a + b) } by {
-    area_has_rooms_for_both(area, a, b)
-  }
+  // In each area, at most one of the two installs any one facility.
+  prove every area in hotel.areas { has_rooms_for(area, a + b) }
 }

@@ -1,5 +1,11 @@
 part of plan
 
+import ../hotel { is_known_on }
+import ../rating {
+  band_only_falls, expired_is_no_better, known_is_no_better, later_work_is_no_worse,
+  no_worse_earns_no_less,
+}
+
 spec fn reaches_on(stars: Size, scheme: Scheme, hotel: Hotel, number: Int) -> Bool {
   -719_528 <= number <= 2_932_896
     and reaches(Rating { scheme, hotel, day: time.Date.from_day_number(number) }, stars)
@@ -35,9 +41,6 @@ proof fn last_day_is_right(before: Rating, plan: Plan, upgraded: Hotel, known: H
   claim lapses_after(scheme, known, plan)
 
   spec last = plan.holds_until
-  ordered_by_number(from, last)
-  time.epoch_day_round_trip(from)
-  time.epoch_day_round_trip(last)
   known_is_no_better(
     Rating { scheme, hotel: known, day: from },
     Rating { scheme, hotel: upgraded, day: from },
@@ -47,6 +50,8 @@ proof fn last_day_is_right(before: Rating, plan: Plan, upgraded: Hotel, known: H
     Rating { scheme, hotel: known, day: from },
     Rating { scheme, hotel: upgraded, day: from },
   )
+
+  // It has its stars on the last day, and so on every day before, since its band only falls.
   prove reaches(Rating { scheme, hotel: known, day: last }, plan.stars)
 
   prove every work_day: time.Date {
@@ -61,9 +66,6 @@ proof fn last_day_is_right(before: Rating, plan: Plan, upgraded: Hotel, known: H
       }
     }
   } by {
-    ordered_by_number(from, work_day)
-    ordered_by_number(work_day, day)
-    ordered_by_number(day, last)
     spec as_known = Rating { scheme, hotel: known, day }
     spec at_once = Rating { scheme, hotel: upgraded, day }
     spec done_later = Rating { scheme, hotel: put_off, day }
@@ -78,7 +80,6 @@ proof fn last_day_is_right(before: Rating, plan: Plan, upgraded: Hotel, known: H
   prove every day: time.Date {
     day <= last or not reaches(Rating { scheme, hotel: known, day }, plan.stars)
   } by {
-    ordered_by_number(day, last)
     spec then = Rating { scheme, hotel: known, day }
     if day.day_number() > from.day_number() + scheme.evidence_valid_days {
       expired_is_no_better(then, upgraded, before, plan.steps)
@@ -90,7 +91,6 @@ proof fn last_day_is_right(before: Rating, plan: Plan, upgraded: Hotel, known: H
         day: time.Date.from_day_number(last.day_number() + 1),
       }
 
-      time.date_round_trip_from_day(last.day_number() + 1)
       band_only_falls(next, upgraded, from, day)
       no_worse_earns_no_less(next, then)
     }

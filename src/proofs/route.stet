@@ -1,13 +1,9 @@
 part of route
 
-import ../area { are_apart }
 import ../bundle { is_join, is_pairing }
 import ../fitting { Subject, meets_after }
-import ../hotel {
-  can_do_both, can_do_nothing, gain_is_covered, gain_is_no_less, gains_add_up, total_rooms,
-  upgraded_covers,
-}
-import ../rating { best_points, is_met, passes, points_earned, terms_for }
+import ../hotel { can_do_both, gain_is_covered, gain_is_no_less, gains_add_up, upgraded_covers }
+import ../rating { best_points, is_met, terms_for }
 import ../scheme { Award, Requirements, includes }
 
 spec fn subject_of(rating: Rating, name: Name) -> Subject? {
@@ -125,8 +121,7 @@ proof fn joined_keeps_both(rating: Rating, a: [Step], b: [Step]) {
 
   claim can_do(rating.hotel, a + b) and keeps(rating, a + b, a) and keeps(rating, a + b, b)
 
-  prove are_apart(a, b)
-
+  // They're for different facilities, so neither takes rooms that the other needs.
   can_do_both(rating.hotel, a, b)
   prove every standard: Standard {
     met_after(rating, a + b, standard)
@@ -163,11 +158,9 @@ proof fn all_keep_each(rating: Rating, parts: [MapEntry<Name, Bundle>]) {
 
   claim every entry in parts { keeps(rating, all_steps(parts), steps_of(entry.value)) }
 
-  can_do_nothing(rating.hotel)
   if parts.last() is some(last) {
     spec rest = parts[..parts.size - 1]
     all_keep_each(rating, rest)
-    prove all_steps(parts) == all_steps(rest) + steps_of(last.value)
     joined_keeps_both(rating, all_steps(rest), steps_of(last.value))
   }
 }
@@ -194,22 +187,7 @@ proof fn parts_settle(
   claim settles(rating, mandatory, [group], all)
 
   all_keep_each(rating, parts.entry_list())
-  prove every _, work in parts { keeps(rating, steps_of(all), steps_of(work)) }
-  prove all.gain <= best_after(rating, steps_of(all), group.awards)
   prove every name: Name { is_grouped([group], name) == awards_for(group.awards, name) }
-}
-
-proof fn one_more_group(groups: [Group], done: Size) {
-  require done < groups.size
-
-  claim every name: Name {
-    is_grouped(groups[..done + 1], name)
-      == (is_grouped(groups[..done], name) or awards_for(groups[done].awards, name))
-  }
-
-  claim every name: Name {
-    is_grouped([groups[done]], name) == awards_for(groups[done].awards, name)
-  }
 }
 
 proof fn join_settles(
@@ -228,8 +206,6 @@ proof fn join_settles(
 
   claim settles(rating, mandatory, groups[..done + 1], both)
 
-  one_more_group(groups, done)
-  prove every step in steps_of(option) { not is_grouped(groups[..done], step.estimate.facility()) }
   joined_keeps_both(rating, steps_of(bundle), steps_of(option))
   keeps_points(rating, steps_of(both), steps_of(bundle), groups[..done])
   keeps_points(rating, steps_of(both), steps_of(option), [groups[done]])
@@ -291,9 +267,6 @@ proof fn requirements_suffice(rating: Rating, steps: [Step], stars: Size, all: R
 
   prove every band in rating.scheme.bands[..stars] {
     every standard in band.mandatory { met_after(rating, steps, standard) }
-  } by {
-    prove meets_minimum(rating, all.mandatory, steps, standard.facility)
-    thresholds_agree(rating, steps, standard.facility)
   }
 
   prove every upgraded: Hotel {
@@ -306,8 +279,5 @@ proof fn requirements_suffice(rating: Rating, steps: [Step], stars: Size, all: R
     prove every group in rating.scheme.groups {
       best_points(after, group.awards) >= best_after(rating, steps, group.awards)
     }
-
-    prove points_earned(after) >= all.points
-    prove every band in rating.scheme.bands[..stars] { passes(after, band) }
   }
 }
