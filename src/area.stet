@@ -114,6 +114,8 @@ pub fn Area.of_rooms(
 }
 
 pub fn Area.scope(self) -> Scope {
+  claim (result == :rooms) == (@room_type is not none)
+
   if @room_type is none { :hotel } else { :rooms }
 }
 

@@ -71,7 +71,11 @@ pub Problem is Shown {
   }
 }
 
-pub fn Award.standard(self) -> Standard { Standard { facility: @facility, percent: @percent } }
+pub fn Award.standard(self) -> Standard {
+  claim result.facility == @facility and result.percent == @percent
+
+  Standard { facility: @facility, percent: @percent }
+}
 
 pub fn Scheme.new(take criteria: Criteria) -> Scheme {
   spec written = old criteria
