@@ -21,8 +21,10 @@ SPEC.md is a brief, so these were decided here. The owner may want them otherwis
 3. Room shares come from whole room counts and are never rounded up. No room is counted twice.
 4. Of amenities that overlap, only the best earns points.
 5. What a hotel can't show evidence for, or doesn't offer while it's open, earns it nothing.
-6. Carrying out the proposed upgrades always earns the band that the plan promises.
+6. Carrying out the proposed upgrades, in order, always earns the band that the plan promises, which
+   is at least the next star. The hotel keeps it through the plan's last day.
 7. A proposed plan is within the budget, and no cheaper one would earn the next star.
+8. A job gives a hotel only what its estimate offers, and never costs it a point or a star.
 
 ## Other rules
 - Names have to match exactly, including their case. A facility never stands in for another, so a

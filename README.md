@@ -75,24 +75,45 @@ that are lacking, so keep points to the small numbers that real schemes use. A r
 rooms, 300 facilities and 18,000 estimates takes about 3 seconds.
 
 ## What's proved
-These hold for any scheme and hotel once they've been read.
+These hold for any scheme and hotel, of any size, from the records that their files are read into to
+the record that `review` returns. They're about calls that return: it isn't proved that none panics.
+The claims are beside the code, and most of the lemmas are in src/proofs/.
 
+**The assessment**
+- A scheme and a hotel that are accepted have just what staff wrote. No facility is in two groups,
+  and no room type has a facility listed or counted in more rooms than it has.
 - Points never make up for a missing mandatory facility, and a hotel gets the highest band for which
   it meets that band's requirements and those of every lower one.
-- A share meets a threshold only if the whole room counts do, and it's shown rounded down. No room
-  type has a facility counted in more rooms than it has.
-- A hotel's points are the sum of the best award that it has met in each group.
+- A share meets a threshold just when the whole room counts do, and its percent is rounded down.
+- A hotel's points are the sum of the best award that it has met in each group, and its scores name
+  those awards.
 - A facility counts just where it's open for enough of the hotel's season, and has evidence that's
-  both strong enough and current.
-- The band that a plan promises is the band that the hotel earns that day with the plan's steps
-  applied. Applying a step to the inventory is only tested.
+  both strong enough and current. The order of the four kinds of evidence is only tested.
+- The coverage has the true room counts for each of the scheme's room facilities. What's "not counted"
+  is just the listings that earn nothing. Each has a reason, but which one is only tested.
+- The shortfall has just the mandatory facilities that are missed, the fewest rooms that each needs,
+  and the points that are lacking.
+
+**The plan**
+- Carrying out a step adds the rooms, months or evidence that its estimate offers, to that facility in
+  that place, and changes nothing else. No job costs a hotel a point or a star.
+- A plan's steps come from the hotel's own estimates, and install nothing in rooms that are listed as
+  having it.
+- Carrying them out in order earns just the band that's promised, which is at least the next star.
+- The hotel keeps at least that band through the plan's last day, even if the work is all done on a
+  later day. With the work done at once, and no evidence that's dated later, it loses the band on the
+  day after.
 - A plan's cost is the sum of its steps' prices, and it's called affordable just when that's within
   the budget.
 
-**Checked on every call:** that a plan reaches the next star. The planner assesses the upgraded hotel,
-and panics before it would return a plan that falls short.
-
-**Only tested:** that no plan is cheaper, that none exists when the band is called out of reach, and
-that a promise holds until its last day. These are compared with a model that tries every set of jobs
-on small random hotels, and test/resort.py carries out each plan for the resort above. Reading and
-checking the files, the explanations, and the text and JSON that are printed are only tested too.
+## What's only tested
+- **That no plan is cheaper, and that none exists when a band is called out of reach.** The proofs
+  would allow a dear plan, or none. Proposals are compared with a model that tries every set of jobs
+  on 2,000 small random hotels. A second model, which is checked against the first, does the same for
+  600 hotels with up to 70 room types, or up to 200 rooms in one. Those also check that an
+  out-of-reach shortfall is what's left after every job.
+- **The text that's printed.** On random hotels of that size, one test follows each printed plan word
+  for word, and another compares the printed points, shares and shortfalls with the model's.
+- **The JSON that's printed.** test/resort.py carries out each plan for the resort above, and recounts
+  its rooms. It doesn't check that those plans are the cheapest.
+- **Reading the files and options,** which ones are refused, and which estimates are called unusable.
