@@ -54,6 +54,10 @@ test "an inventory that would count something twice is refused" {
   }
 }
 
+test "a number of rooms that's null isn't taken for all of them" {
+  expect changed(`"rooms": 20`, `"rooms": null`) fails json.Error { .. }
+}
+
 test "a facility of the whole hotel has no number of rooms" {
   expect changed(`"wifi"`, `"wifi", "rooms": 1`) fails Problem.rooms_of_hotel_facility("wifi")
 }
