@@ -1,4 +1,5 @@
 // What the tests of several modules share.
+import json
 import time
 import ./area { Rooms }
 import ./evidence { Evidence, Kind }
@@ -85,4 +86,30 @@ pub fn summary(steps: [Step]) -> Text {
       "{step.estimate.work()} {step.estimate.facility()}{rooms}"
     })
     .join(", ")
+}
+
+// Every copy of a file in which one value is null, or one object has a field that isn't known.
+pub fn with_one_slip(source: Str) -> List<Text> {
+  slips(json.Tree.read_json(source) else panic("it isn't JSON")).map(tree => tree.json())
+}
+
+fn slips(tree: json.Tree) -> List<json.Tree> {
+  var found: List<json.Tree> = [:null]
+  if tree is :list(items) {
+    for at, item in items {
+      for slip in slips(item) { found.push(:list(items[..at] + [slip] + items[at + 1..])) }
+    }
+  } else if tree is :object(fields) {
+    found.push(with_field(tree, "unheard_of", :bool(true)))
+    for at, name in fields.names {
+      for slip in slips(fields.values[at]) { found.push(with_field(tree, name, slip)) }
+    }
+  }
+
+  found
+}
+
+fn with_field(take object: json.Tree, name: Str, take value: json.Tree) -> json.Tree {
+  _ = object.put(name, value)
+  object
 }

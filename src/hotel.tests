@@ -1,5 +1,5 @@
 import ./area { ListedTooOften }
-import ./helpers { months, today }
+import ./helpers { months, today, with_one_slip }
 import ./scheme { Facility }
 import ./upgrade { Extend, Install, Verify }
 
@@ -56,6 +56,14 @@ test "an inventory that would count something twice is refused" {
 
 test "a number of rooms that's null isn't taken for all of them" {
   expect changed(`"rooms": 20`, `"rooms": null`) fails json.Error { .. }
+}
+
+const has_every_field: Str = embed "../examples/seaview.json"
+
+test "no null or unknown field is passed over, since a default could flatter the hotel" {
+  for source in with_one_slip(has_every_field) {
+    expect Hotel.from_json(source) fails json.Error { .. }
+  }
 }
 
 test "a facility of the whole hotel has no number of rooms" {

@@ -1,3 +1,5 @@
+import ./helpers { with_one_slip }
+
 const sample = `
   {
     "evidence_valid_days": 365,
@@ -53,6 +55,14 @@ test "a facility can't earn points in two groups" {
 
 test "a misspelled field is refused, since ignoring it would drop a band's minimums" {
   expect changed("mandatory", "mandatroy") fails json.Error { .. }
+}
+
+const has_every_field: Str = embed "../examples/scheme.json"
+
+test "no null or unknown field is passed over, anywhere in a scheme" {
+  for source in with_one_slip(has_every_field) {
+    expect Scheme.from_json(source) fails json.Error { .. }
+  }
 }
 
 test "numbers out of range, repeated facilities and unprintable names are refused" {
