@@ -37,7 +37,8 @@ SPEC.md is a brief, so these were decided here. The owner may want them otherwis
 - A hotel that's open for fewer months than a facility's `min_months` needs it in all of them.
 - Evidence that's dated after the day of the assessment doesn't count, or lengthen a promise.
 - A facility can be in only one group, so that it can't earn points twice.
-- A field that isn't known is refused, since a misspelled one could drop a requirement.
+- A field that isn't known is refused, since a misspelled one could drop a requirement. So is a null,
+  which doesn't stand for a field's default.
 - A plan never installs what the hotel says it already has. It can only verify or extend that.
 - Each room type, and the hotel as a whole, has at most one estimate for each kind of work on a
   facility. Estimates are independent: there are no bundles or discounts.

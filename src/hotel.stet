@@ -21,6 +21,9 @@ pub data Entry {
   evidence: List<Evidence> = [],
 }
 
+// A null is a count that nobody knows, which mustn't pass for every room.
+pub Entry is Json { null_is_none = false }
+
 pub data RoomType {
   name: Name,
   rooms: Rooms,
