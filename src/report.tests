@@ -1,6 +1,6 @@
 // These tests read the printed report as a hotel would, and compare what it says with the model.
 import ./evidence { Kind }
-import ./helpers { date, inn, months, small_scheme, today }
+import ./helpers { date, inn, install, months, small_scheme, today, verify }
 import ./hotel { Entry, Hotel, Inventory }
 import ./model { Job }
 import ./review { review }
@@ -137,6 +137,16 @@ test "a seasonal installation is printed with its months" {
   report = review_text(review(small_scheme(), Hotel.new(inventory), today))
   expect rows_under(report, "Plan for 3 stars, at 1,200.00")[0]
     == ["1,200.00", "install outdoor pool, open jun-aug, with evidence by photo"]
+}
+
+test "a job that has to wait for an installation says so" {
+  var inventory = inn(["reception", "indoor pool"], tvs: 41)
+  inventory.estimates = [install("lift", 900, evidence: :photo), verify("lift", 50)]
+  report = review_text(review(small_scheme(), Hotel.new(inventory), today))
+  expect rows_under(report, "Plan for 3 stars")[..2] == [
+    ["900.00", "install lift, with evidence by photo"],
+    ["50.00", "verify lift by inspection, after installing it"],
+  ]
 }
 
 fn counted(number: Int, noun: Str) -> Text {
