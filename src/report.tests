@@ -1,4 +1,5 @@
 // These tests read the printed report as a hotel would, and compare what it says with the model.
+import time
 import ./evidence { Kind }
 import ./helpers { date, inn, install, months, small_scheme, today, verify }
 import ./hotel { Entry, Hotel, Inventory }
@@ -34,9 +35,11 @@ fn kind(name: Str?) -> Kind {
   Kind.from_name(name else panic("no evidence is named")) else panic("it isn't a kind of evidence")
 }
 
+const waits = ", after installing it"
+
 // The job that a line of a plan asks for, going by nothing but its words.
 fn read_job(line: Str, hotel_open: Season) -> Job {
-  (work, rest) = line.cut(' ')
+  (work, rest) = line.trim_suffix(waits).cut(' ')
   words = rest else panic("a job names its facility")
   facility: Name = "{words.replace(",", " ").cut(' ').0}"
   if work == "install" {
@@ -111,11 +114,25 @@ fn follow_plan(seed: u64) -> List<Text> {
   expect number(heading.cut(' ').0) == earned and number(between(heading, " at ", "\n")) == cents
   expect number(between(promise, "This earns ", " ")) == earned
   expect earned > model.stars(criteria, inventory, today)
-  for day in today.through(date(between(promise, " until ", ","))) {
-    expect model.stars(criteria, upgraded, day) >= earned
+  last_day = date(between(promise, " until ", ","))
+  for day in today.through(last_day) { expect model.stars(criteria, upgraded, day) >= earned }
+
+  lines = rows.map(row => row[1])
+  expect model.stars(criteria, done_awkwardly(inventory, lines, last_day), last_day) >= earned
+  lines
+}
+
+// Does the jobs in the worst order that their words allow, which puts the installations late, and
+// spreads them over the days of the promise.
+fn done_awkwardly(take hotel: Inventory, lines: [Text], last_day: time.Date) -> Inventory {
+  in_turn = lines.reversed().sorted_by(line => (line.ends_with(waits), line.starts_with("install")))
+  for at, line in in_turn {
+    delay = time.days_between(today, last_day) * (at + 1) / in_turn.size
+    job = read_job(line, hotel.open)
+    hotel = model.after(hotel, job, today.plus_days(delay) else panic("it's before the last day"))
   }
 
-  rows.map(row => row[1])
+  hotel
 }
 
 test "a hotel that follows the printed plan pays the printed price and earns the printed band" {
