@@ -43,6 +43,7 @@ SPEC.md is a brief, so these were decided here. The owner may want them otherwis
 - Each room type, and the hotel as a whole, has at most one estimate for each kind of work on a
   facility. Estimates are independent: there are no bundles or discounts.
 - A facility is extended and verified after any installation, so those jobs cover the new rooms too.
+  The printed plan says which jobs have to wait. The rest can be done in any order.
 - Of plans that cost the same, the one with fewer jobs wins, and then the one that fits fewer rooms.
 - A plan aims at the next star, and promises a higher band if the same work earns it.
 - Percents and costs have two decimal places, and all costs are in one currency. A hotel's rooms, a

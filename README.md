@@ -16,7 +16,7 @@ what didn't count and why, and this plan.
         269.50  install kettle in 11 Single rooms, with evidence by photo
       1,045.00  install safe in 11 Single rooms, with evidence by document
         240.00  install safe in 2 Double rooms, with evidence by document
-         40.00  verify safe in the Double rooms by document
+         40.00  verify safe in the Double rooms by document, after installing it
         450.00  verify lift by inspection
       This earns 3 stars until 2027-09-30, after which evidence has to be renewed.
 

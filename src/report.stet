@@ -47,8 +47,22 @@ fn proposal_text(review: Review) -> Text {
 }
 
 fn plan_text(heading: Str, plan: Plan) -> Text {
-  section(heading, plan.steps.map(step => [money(step.cost), step_text(step)]), [:right])
+  section(heading, step_rows(plan.steps), [:right])
     + "  This earns {stars(plan.stars)} until {plan.holds_until}, after which evidence has to be renewed.\n"
+}
+
+// Extending or verifying a facility covers only the rooms that have it by then, so such a job has
+// to wait for the new ones.
+fn step_rows(steps: [Step]) -> List<List<Text>> {
+  var rows = List<List<Text>>(), installed = Set<(Name?, Name)>()
+  for step in steps {
+    place: (Name?, Name) = (step.room_type, step.estimate.facility())
+    condition = if installed.has(place) { ", after installing it" } else { "" }
+    rows.push([money(step.cost), step_text(step) + condition])
+    if step.estimate is :install(_) { installed.add(place) }
+  }
+
+  rows
 }
 
 fn step_text(step: Step) -> Text {
