@@ -1,5 +1,5 @@
 import ./helpers { inn, install, small_scheme, today, verify }
-import ./hotel { Inventory }
+import ./hotel { Entry, Inventory }
 import ./samples { some_large_case }
 
 test "estimates that can't be used are reported, and the rest still make a plan" {
@@ -22,6 +22,16 @@ test "estimates that can't be used are reported, and the rest still make a plan"
     "install sauna: already_listed",
     "verify lift: not_listed",
   ]
+}
+
+test "an estimate whose evidence is too weak for the scheme is reported" {
+  var inventory = inn(["reception", "indoor pool"], tvs: 41)
+  inventory.facilities.push(Entry { name: "lift" })
+  inventory.estimates.push(verify("lift", 450, :photo))
+  result = review(small_scheme(), Hotel.new(inventory), today)
+  expect result.proposal is :out_of_reach(_)
+  expect result.unusable_estimates.map(item => "{item.work} {item.facility}: {item.reason}")
+    == ["verify lift: lacks_evidence"]
 }
 
 test "a hotel loses nothing by dropping the estimates that it's told can't be used" {
