@@ -1,6 +1,9 @@
+import random
 import ./helpers { inn, install, small_scheme, today, verify }
 import ./hotel { Entry, Inventory }
-import ./samples { some_large_case }
+import ./model { Job }
+import ./samples { some_criteria, some_hotel, some_large_case }
+import ./scheme { Criteria }
 
 test "estimates that can't be used are reported, and the rest still make a plan" {
   estimates = [
@@ -66,4 +69,63 @@ fn outcome(proposal: Proposal) -> Text {
     :affordable(plan) | :over_budget(plan) => "{plan.steps.size} jobs for {plan.cost}"
     :out_of_reach(left) => "{left}"
   }
+}
+
+// A job's facility, as it will be listed in the job's place after these jobs.
+fn entries_after(take hotel: Inventory, job: Job, jobs: [Job]) -> List<Entry> {
+  for done in jobs { hotel = model.after(hotel, done, today) }
+  room_type = hotel.room_types.first_where(rooms => rooms.name == job.room_type)
+  entries = if room_type is some(rooms) { rooms.facilities } else { hotel.facilities }
+  entries.filter(entry => entry.name == model.facility(job.estimate))
+}
+
+// How many of those entries the model would count.
+fn counted_after(criteria: Criteria, hotel: Inventory, job: Job, jobs: [Job]) -> Int {
+  is_for_hotel = criteria.facilities[model.facility(job.estimate)].scope == :hotel
+  if is_for_hotel != (job.room_type is none) { return 0 }
+  entries_after(hotel, job, jobs).count(entry => model.counts(criteria, hotel, entry, today))
+}
+
+// Whether more counts with the job than without it, in any set of these jobs.
+fn ever_helps(criteria: Criteria, hotel: Inventory, job: Job, jobs: [Job]) -> Bool {
+  var sets: List<List<Job>> = [[]]
+  for next in jobs { sets.append(sets.map(set => set + [next])) }
+  sets.any(set => {
+    counted_after(criteria, hotel, job, set)
+      > counted_after(criteria, hotel, job, set.filter(other => other != job))
+  })
+}
+
+// Returns the reasons that were given.
+fn check_unusable(seed: u64) -> List<Reason> {
+  var rng = random.new(seed)
+  criteria = some_criteria(edit rng)
+  hotel = some_hotel(edit rng, criteria, 20)
+  reported = review(Scheme.new(criteria), Hotel.new(hotel), today).unusable_estimates
+  all_jobs = model.possible_jobs(hotel)
+  for job in all_jobs {
+    name = model.facility(job.estimate)
+    jobs = all_jobs.filter(other => {
+      other.room_type == job.room_type and model.facility(other.estimate) == name
+    })
+
+    found = reported.first_where(item => {
+      item.room_type == job.room_type and item.facility == name and item.work == job.estimate.work()
+    })
+
+    at_best = entries_after(hotel, job, jobs)
+    is_spare = not at_best.is_empty() and counted_after(criteria, hotel, job, jobs) == at_best.size
+    expect (found is none) == (ever_helps(criteria, hotel, job, jobs) or is_spare)
+  }
+
+  reported.map(item => item.reason)
+}
+
+test "an estimate is reported just when it can't help, unless its facility does without it" {
+  set_time_limit(120s)
+  var reasons = Set<Reason>()
+  for seed in 0..1000 { reasons.extend(check_unusable(u64(seed))) }
+
+  // The samples name only the scheme's facilities, and get every other reason.
+  expect Reason.all.filter(reason => not reasons.has(reason)) == [:not_in_scheme]
 }
