@@ -32,6 +32,8 @@ SPEC.md is a brief, so these were decided here. The owner may want them otherwis
 - A facility that the scheme doesn't know, or that's listed for the hotel but assessed by room (or the
   reverse), is reported and earns nothing. It doesn't stop the assessment, and nor does an estimate
   that can't be used.
+- An estimate is reported if it can't make its facility count in any more rooms, whatever other work is
+  done there. One that's merely spare, since the facility would count without it, isn't.
 - Two listings of a facility in one room type are about different rooms, and are refused if they add
   up to more rooms than it has. The hotel as a whole can list a facility only once.
 - A hotel that's open for fewer months than a facility's `min_months` needs it in all of them.

@@ -169,6 +169,20 @@ pub fn Area.only(self, facility: Name) -> Area {
   }
 }
 
+// All the work that has an estimate here, in the order in which it's done, and in every free room.
+pub fn Area.every_job(self) -> List<Step> {
+  var steps = List<Step>()
+  for estimate in @estimates.sorted_by(estimate => Int(estimate.work())) {
+    if estimate is not :install(_) {
+      steps.push(Step.new(@room_type, estimate))
+    } else if @rooms_without(estimate.facility()) > 0 {
+      steps.push(Step.new(@room_type, estimate, @rooms_without(estimate.facility())))
+    }
+  }
+
+  steps
+}
+
 // Only their listings differ.
 pub spec fn is_same_place(a: Area, b: Area) -> Bool {
   a.room_type == b.room_type and a.size == b.size and a.estimates == b.estimates

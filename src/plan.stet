@@ -132,17 +132,4 @@ fn last_day_with(stars: Size, scheme: Scheme, hotel: Hotel, from: time.Date) -> 
   time.Date.from_day_number(kept)
 }
 
-fn every_job(hotel: Hotel) -> List<Step> {
-  var steps = List<Step>()
-  for area in hotel.areas {
-    for estimate in area.estimates.sorted_by(estimate => Int(estimate.work())) {
-      if estimate is not :install(_) {
-        steps.push(Step.new(area.room_type, estimate))
-      } else if area.rooms_without(estimate.facility()) > 0 {
-        steps.push(Step.new(area.room_type, estimate, area.rooms_without(estimate.facility())))
-      }
-    }
-  }
-
-  steps
-}
+fn every_job(hotel: Hotel) -> List<Step> { hotel.areas.flat_map(area => area.every_job()) }

@@ -5,8 +5,9 @@ import ./area { Area }
 import ./assessment { Assessment, assess }
 import ./hotel { Hotel }
 import ./plan { Proposal, propose }
+import ./rating { Rating }
 import ./scheme { Name, Scheme }
-import ./upgrade { Cost, Estimate, Work }
+import ./upgrade { Cost, Estimate, Step, Work }
 
 pub data Review {
   assessment: Assessment,
@@ -25,6 +26,8 @@ pub table Reason | explanation: Str {
   wrong_scope    | "it's for the whole hotel and assessed by room, or the reverse"
   already_listed | "it's listed there already, so verify or extend it instead"
   not_listed     | "it isn't listed there, and there's no estimate to install it"
+  out_of_season  | "with all the estimated work, it would be closed for too much of the season"
+  lacks_evidence | "with all the estimated work, its evidence wouldn't satisfy the scheme"
 }
 
 pub fn review(scheme: Scheme, hotel: Hotel, day: time.Date, budget: Cost? = none) -> Review {
@@ -34,7 +37,7 @@ pub fn review(scheme: Scheme, hotel: Hotel, day: time.Date, budget: Cost? = none
   var unusable_estimates = List<Unusable>()
   for area in hotel.areas {
     for estimate in area.estimates {
-      reason = why_unusable(scheme, area, estimate) else continue
+      reason = why_unusable(Rating { scheme, hotel, day }, area, estimate) else continue
       unusable_estimates.push(Unusable {
         work: estimate.work(),
         facility: estimate.facility(),
@@ -52,16 +55,29 @@ pub fn review(scheme: Scheme, hotel: Hotel, day: time.Date, budget: Cost? = none
   }
 }
 
-fn why_unusable(scheme: Scheme, area: Area, estimate: Estimate) -> Reason? {
-  name = estimate.facility()
-  facility = scheme.facilities.get(name) else return :not_in_scheme
-  if facility.scope != area.scope() { return :wrong_scope }
+// None if the job could make more rooms count, or if they'd all count without it.
+fn why_unusable(rating: Rating, area: Area, estimate: Estimate) -> Reason? {
+  terms = rating.terms(estimate.facility()) else return :not_in_scheme
+  if terms.facility.scope != area.scope() { return :wrong_scope }
+  if estimate is :install(_) and area.rooms_without(terms.name) == 0 { return :already_listed }
 
-  free_rooms = area.rooms_without(name)
-  if estimate is :install(_) {
-    return if free_rooms == 0 { :already_listed } else { none }
+  // No job stands in for another kind, so one that adds nothing to all the rest never helps.
+  relevant = area.only(terms.name)
+  jobs = relevant.every_job()
+  at_best = after_work(copy relevant, jobs, rating.day)
+  without_it = after_work(relevant, jobs.filter(job => job.estimate != estimate), rating.day)
+  if at_best.listings.is_empty() { return :not_listed }
+  if at_best.covered(terms) > without_it.covered(terms) { return none }
+
+  // New rooms are listed last, so an installation is judged by its own.
+  flaw = try at_best.listings.flat_map(listing => listing.flaws(terms)).last()
+  if flaw is :out_of_season { :out_of_season } else { :lacks_evidence }
+}
+
+fn after_work(take area: Area, steps: [Step], day: time.Date) -> Area {
+  for step in steps {
+    area.carry_out(step, day) catch _ { panic("only free rooms are fitted") }
   }
 
-  is_offered = area.estimates.any(other => other is :install(job) and job.facility == name)
-  if free_rooms == area.size and not is_offered { :not_listed } else { none }
+  area
 }

@@ -1,5 +1,5 @@
 import random
-import ./helpers { inn, install, small_scheme, today, verify }
+import ./helpers { inn, inspected, install, small_scheme, today, verify }
 import ./hotel { Entry, Inventory }
 import ./model { Job }
 import ./samples { some_criteria, some_hotel, some_large_case }
@@ -116,6 +116,17 @@ fn check_unusable(seed: u64) -> List<Reason> {
     at_best = entries_after(hotel, job, jobs)
     is_spare = not at_best.is_empty() and counted_after(criteria, hotel, job, jobs) == at_best.size
     expect (found is none) == (ever_helps(criteria, hotel, job, jobs) or is_spare)
+
+    // With the other kind of flaw mended, the one that's named would still be there.
+    if found?.reason is some(:out_of_season) {
+      expect at_best.any(entry => {
+        not model.counts(criteria, hotel, Entry { ..inspected(name), open: entry.open }, today)
+      })
+    } else if found?.reason is some(:lacks_evidence) {
+      expect at_best.any(entry => {
+        not model.counts(criteria, hotel, Entry { name, evidence: entry.evidence }, today)
+      })
+    }
   }
 
   reported.map(item => item.reason)
