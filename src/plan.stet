@@ -59,12 +59,22 @@ pub fn propose(scheme: Scheme, hotel: Hotel, day: time.Date, budget: Cost? = non
       and is_shortfall(Rating { scheme, hotel: at_best, day }, left)
   }
 
+  // A hotel is never told to give up on a star that all of that work would earn it.
+  claim if result is :out_of_reach(left) {
+    not reaches(
+      Rating { scheme, hotel: carried_out(hotel, every_job(hotel), day), day },
+      left.stars,
+    )
+  }
+
   rating = Rating { scheme, hotel, day }
   next = rating.stars() + 1
   if next > scheme.bands.size { return :top_band }
   steps = cheapest_route(rating, next) else {
-    at_best = carried_out(hotel, every_job(hotel), day)
-    return :out_of_reach(shortfall(Rating { scheme, hotel: at_best, day }, next))
+    all_done = carried_out(hotel, every_job(hotel), day)
+    at_best = Rating { scheme, hotel: all_done, day }
+    if at_best.stars() >= next { panic("the search finds a route whenever there is one") }
+    return :out_of_reach(shortfall(at_best, next))
   }
 
   // So the panic in `carried_out` isn't what makes a plan's claims true.

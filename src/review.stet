@@ -32,7 +32,7 @@ pub table Reason | explanation: Str {
 
 pub fn review(scheme: Scheme, hotel: Hotel, day: time.Date, budget: Cost? = none) -> Review {
   claim result.assessment == assess(scheme, hotel, day)
-  claim result.proposal == propose(scheme, hotel, day, budget)
+  claim result.proposal == propose(scheme, hotel, day, budget) and result.budget == budget
 
   var unusable_estimates = List<Unusable>()
   for area in hotel.areas {
