@@ -2,13 +2,9 @@
 import cli
 import io
 import json
+import stars { Cost, Hotel, Scheme, review, review_text }
 import system
 import time
-import ./hotel { Hotel }
-import ./report
-import ./review { review }
-import ./scheme { Scheme }
-import ./upgrade { Cost }
 
 // Awards a hotel its star band, and proposes the cheapest route to the next star.
 data Options {
@@ -42,7 +38,7 @@ fn run(options: Options) {
   day = options.day else time.date(Clock.now())
 
   result = review(scheme, hotel, day, options.budget)
-  output = if options.as_json { json.encode(result) + "\n" } else { report.review_text(result) }
+  output = if options.as_json { json.encode(result) + "\n" } else { review_text(result) }
   io.with_stdout(add => add(output)) catch e {
     fail Failure.write_failed("the output is incomplete: {e.text()}")
   }
