@@ -3,7 +3,7 @@
 A library, with a small command, that awards a hotel its star band from mandatory facilities,
 optional points and room-by-room coverage, and proposes the cheapest route to the next star.
 
-    stet build -o tmp/stars
+    stet build src/stars/main.stet -o tmp/stars
     tmp/stars examples/scheme.json examples/seaview.json --on 2027-01-07 --budget 15000
 
 That prints [examples/seaview.txt](examples/seaview.txt): the band, the points, each room share,
@@ -53,12 +53,11 @@ An estimate has a `facility`, a `cost`, and one of three kinds of `work`:
 | `verify` | Gets new evidence for it | The kind of `evidence` |
 
 ## The library
-Only src/main.stet reads or writes anything. From a module in src/:
+[stars.stet](stars.stet) has all that callers see, and none of it reads or writes anything. Add it to
+a Stet project with `stet add DIR travel/stars`, where DIR is this folder, and then:
 
     import time
-    import ./hotel { Hotel }
-    import ./review { review }
-    import ./scheme { Scheme }
+    import travel/stars { Hotel, Scheme, review }
 
     // The stars that a hotel has, and those that it can have for 15,000.
     fn now_and_next(scheme_json: Str, hotel_json: Str, day: time.Date) -> (Int, Int?) {
@@ -66,9 +65,8 @@ Only src/main.stet reads or writes anything. From a module in src/:
       (result.assessment.stars, if result.proposal is :affordable(plan) { plan.stars } else { none })
     }
 
-`Scheme.new` and `Hotel.new` take records in place of JSON. `assessment.assess` and `plan.propose`
-are the two halves of `review`, and `hotel.after(plan.steps, day)` is the hotel with a plan carried
-out.
+`Scheme.new` and `Hotel.new` take records in place of JSON. `assess` and `propose` are the two halves
+of `review`, and `hotel.after(plan.steps, day)` is the hotel with a plan carried out.
 
 The planner is exact. Its time and memory grow with the number of estimates times the rooms or points
 that are lacking, so keep points to the small numbers that real schemes use. A resort with 8,669

@@ -4,8 +4,8 @@ part proofs/hotel, proofs/hotel_gains
 import json { Json }
 import time
 import ./area {
-  Area, Listing, Rooms, Terms, has_rooms_for, is_known_area, is_same_place, is_upgraded_area,
-  rooms_counted, upgraded_rooms,
+  Area, ListedTooOften, Listing, Rooms, Terms, has_rooms_for, is_known_area, is_same_place,
+  is_upgraded_area, rooms_counted, upgraded_rooms,
 }
 import ./evidence { Evidence }
 import ./scheme { Name, Scope }
@@ -43,7 +43,7 @@ pub data Inventory is Json {
 pub type Hotel {
   pub readonly name: Name,
   pub readonly open: Season,
-  pub readonly areas: List<Area>,
+  internal readonly areas: List<Area>,
 }
   // A step names its area by its room type, so that has to tell them apart.
   claim are_distinct(@areas)
@@ -76,7 +76,7 @@ pub Problem is Shown {
   }
 }
 
-pub fn Hotel.new(inventory: Inventory) -> Hotel {
+pub fn Hotel.new(inventory: Inventory) -> Hotel fails Problem | ListedTooOften {
   // A hotel has just what its inventory says: first for the whole of it, and then by room type.
   claim if succeeds {
     result.name == inventory.name
@@ -108,7 +108,9 @@ pub fn Hotel.new(inventory: Inventory) -> Hotel {
   Hotel { name: inventory.name, open: inventory.open, areas }
 }
 
-pub fn Hotel.from_json(source: [u8]) -> Hotel { Hotel.new(json.decode_strict<Inventory>(source)) }
+pub fn Hotel.from_json(source: [u8]) -> Hotel fails Problem | ListedTooOften | json.Error {
+  Hotel.new(json.decode_strict<Inventory>(source))
+}
 
 spec fn has_areas(areas: [Area], inventory: Inventory, room_types: [RoomType]) -> Bool {
   areas.size == room_types.size + 1
@@ -204,7 +206,8 @@ spec fn are_upgraded(after: [Area], before: [Area], steps: [Step], day: time.Dat
 
 // The hotel as it will be once these steps are carried out on `day`. It fails only for steps that
 // were planned for another inventory.
-pub fn Hotel.after(self, steps: [Step], day: time.Date) -> Hotel {
+pub fn Hotel.after(self, steps: [Step], day: time.Date) -> Hotel
+    fails NoSuchRoomType | ListedTooOften {
   claim succeeds == has_room_for(self, steps)
   claim if succeeds { is_upgraded(result, self, steps, day) }
 
@@ -229,7 +232,7 @@ pub spec fn is_known_on(known: Hotel, hotel: Hotel, day: time.Date) -> Bool {
     and every at, area in hotel.areas { is_known_area(known.areas[at], area, day) }
 }
 
-pub fn Hotel.as_known_on(take self, day: time.Date) -> Hotel {
+internal fn Hotel.as_known_on(take self, day: time.Date) -> Hotel {
   claim is_known_on(result, old self, day)
 
   for edit area in @areas { area.forget_evidence_after(day) }
@@ -250,7 +253,7 @@ pub spec fn covered_rooms(hotel: Hotel, terms: Terms) -> Int {
   })
 }
 
-pub fn Hotel.share(self, terms: Terms) -> Share {
+internal fn Hotel.share(self, terms: Terms) -> Share {
   claim result.total == total_rooms(self, terms.facility.scope)
   claim result.covered == covered_rooms(self, terms)
 

@@ -1,4 +1,4 @@
-// The library's front door: a hotel's band and its route to the next star, in one call.
+// A hotel's band and its route to the next star, in one call.
 import json { Json }
 import time
 import ./area { Area }

@@ -77,7 +77,7 @@ pub fn Award.standard(self) -> Standard {
   Standard { facility: @facility, percent: @percent }
 }
 
-pub fn Scheme.new(take criteria: Criteria) -> Scheme {
+pub fn Scheme.new(take criteria: Criteria) -> Scheme fails Problem {
   spec written = old criteria
 
   // A scheme asks for just what staff wrote, and its bands are in order of their stars.
@@ -118,7 +118,9 @@ pub fn Scheme.new(take criteria: Criteria) -> Scheme {
   Scheme { evidence_valid_days, facilities, groups, bands }
 }
 
-pub fn Scheme.from_json(source: [u8]) -> Scheme { Scheme.new(json.decode_strict<Criteria>(source)) }
+pub fn Scheme.from_json(source: [u8]) -> Scheme fails Problem | json.Error {
+  Scheme.new(json.decode_strict<Criteria>(source))
+}
 
 // All that a band and the ones below it ask for, with the highest threshold for each facility.
 pub data Requirements { points: u32, mandatory: Map<Name, Threshold> }
@@ -137,7 +139,7 @@ pub spec fn includes(mandatory: Map<Name, Threshold>, standard: Standard) -> Boo
   mandatory.get(standard.facility) is some(percent) and percent >= standard.percent
 }
 
-pub fn Scheme.requirements(self, stars: Size) -> Requirements {
+internal fn Scheme.requirements(self, stars: Size) -> Requirements {
   require stars <= @bands.size
 
   // It leaves out nothing that these bands ask for, and adds nothing.

@@ -83,7 +83,7 @@ pub type Step {
 
 pub Step is Json
 
-pub fn Step.new(take room_type: Name?, take estimate: Estimate, new_rooms: u32 = 0) -> Step {
+internal fn Step.new(take room_type: Name?, take estimate: Estimate, new_rooms: u32 = 0) -> Step {
   cost = estimate.cost(new_rooms) else panic("a hotel's estimates were added up when it was read")
   Step { room_type, estimate, new_rooms, cost }
 }

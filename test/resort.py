@@ -8,6 +8,7 @@ import json
 import os
 import random
 import subprocess
+import tempfile
 
 TODAY = "2027-01-07"
 ROOM_TYPES, ROOM_FACILITIES, HOTEL_FACILITIES = 40, 150, 150
@@ -102,6 +103,8 @@ def check_coverage(hotel, assessment):
     ]
 
 
+scratch = tempfile.TemporaryDirectory()
+os.chdir(scratch.name)
 with open("scheme.json", "w") as file:
     json.dump(make_scheme(), file)
 

@@ -1,7 +1,10 @@
 #!/bin/sh
 # Runs the built program, $PROGRAM, on the example.
 set -eu
-examples=$(dirname "$0")/../examples
+examples=$(cd "$(dirname "$0")/../examples" && pwd)
+scratch=$(mktemp -d)
+trap 'rm -r "$scratch"' EXIT
+cd "$scratch"
 
 "$PROGRAM" "$examples/scheme.json" "$examples/seaview.json" --on 2027-01-07 > report
 diff "$examples/seaview.txt" report

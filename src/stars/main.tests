@@ -1,9 +1,9 @@
 // These tests run the real main on a simulated machine.
 import server/scenarios { CommandResult, run_command, start_command, write_file }
 
-const scheme_source: Str = embed "../examples/scheme.json"
-const seaview_source: Str = embed "../examples/seaview.json"
-const seaview_report: Str = embed "../examples/seaview.txt"
+const scheme_source: Str = embed "../../examples/scheme.json"
+const seaview_source: Str = embed "../../examples/seaview.json"
+const seaview_report: Str = embed "../../examples/seaview.txt"
 
 fn with_tool(scene: fn()) {
   files = [("scheme", scheme_source), ("hotel", seaview_source)]
