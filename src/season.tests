@@ -6,6 +6,12 @@ test "a range includes both ends, and may run over the new year" {
   expect months("Dec - Mar, jul").text() == "jul,dec-mar"
 }
 
+test "the months are in the calendar's order" {
+  for at, name in "jan feb mar apr may jun jul aug sep oct nov dec".words().list() {
+    expect months(name).months.find(true) == at
+  }
+}
+
 test "what isn't a list of months is refused" {
   expect Season.read(each("", "summer", "may-", "-may", "may,", "may-jun-jul", "5")) is none
 }
