@@ -13,7 +13,17 @@ SPEC.md is a brief, so these were decided here. The owner may want them otherwis
 - **What's affordable?** The plan is the cheapest one that the hotel's estimates allow. If that's
   over a given budget, it's shown as over budget, and isn't proposed.
 - **For how long does a plan's promise hold?** Evidence expires, so "always" can't mean "forever".
-  A plan names the last day on which its promise holds.
+  A plan names the last day on which its promise holds. It takes it that what's verified is really
+  there, so a hotel that lists a lift that it doesn't have is offered just the inspection.
+- **Should the search for a plan have a limit?** It has none, since the spec gives no sizes. With
+  prices in step with points of 1, 2, 4 and so on, 24 amenities take 2 GB, and 30 take over 4.5 GB.
+  Room types of those sizes do the same. A run that's out of memory prints no band either. The choices
+  are to cap rooms and points, or to give up after some work and print the band with no plan.
+- **Should a hotel's own season need evidence?** It needs none, and the report doesn't show it. So a
+  hotel that says it's open only in July and August gets full credit for what it offers just then.
+- **Should a count of rooms in the wrong place stop the assessment?** It does: `rooms` or a `per_room`
+  price for the hotel as a whole is refused as a mistake in the file. It could instead be reported and
+  passed over, as other misplaced facilities are.
 
 ## Rules that must always hold
 1. Points never make up for a missing mandatory facility.
@@ -31,7 +41,7 @@ SPEC.md is a brief, so these were decided here. The owner may want them otherwis
   hotel whose smart TVs should also count as TVs lists both.
 - A facility that the scheme doesn't know, or that's listed for the hotel but assessed by room (or the
   reverse), is reported and earns nothing. It doesn't stop the assessment, and nor does an estimate
-  that can't be used.
+  that can't be used, unless it gives `rooms` or `per_room` for the hotel as a whole.
 - An estimate is reported if it can't make its facility count in any more rooms, whatever other work is
   done there. One that's merely spare, since the facility would count without it, isn't.
 - Two listings of a facility in one room type are about different rooms, and are refused if they add

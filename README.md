@@ -23,7 +23,7 @@ what didn't count and why, and this plan.
 `--on` is otherwise today in UTC, `--budget` is otherwise unlimited, and `--json` prints the same
 review for a program to read. The command exits with 0 whenever it has assessed the hotel, with 1 for
 a mistake in a file, with 2 for a wrong option or a file that can't be read, and with 3 if its output
-was lost.
+was lost. A closed pipe ends it quietly with 141.
 
 ## The scheme
 [examples/scheme.json](examples/scheme.json) has every field.
@@ -69,8 +69,9 @@ a Stet project with `stet add DIR travel/stars`, where DIR is this folder, and t
 of `review`, and `hotel.after(plan.steps, day)` is the hotel with a plan carried out.
 
 The planner is exact. Its time and memory grow with the number of estimates times the rooms or points
-that are lacking, so keep points to the small numbers that real schemes use. A resort with 8,669
-rooms, 300 facilities and 18,000 estimates takes about 3 seconds.
+that are lacking. A resort with 8,669 rooms in 40 types, 300 facilities and 18,000 estimates takes
+about 3 seconds. Nothing limits the search, so a small file with millions of points or rooms can use
+up the machine's memory (see NOTES.md). `assess` doesn't search.
 
 ## What's proved
 These hold for any scheme and hotel, of any size, from the records that their files are read into to
@@ -88,7 +89,8 @@ The claims are beside the code, and most of the lemmas are in src/proofs/.
 - A facility counts just where it's open for enough of the hotel's season, and has evidence that's
   both strong enough and current. The order of the four kinds of evidence is only tested.
 - The coverage has the true room counts for each of the scheme's room facilities. What's "not counted"
-  is just the listings that earn nothing. Each has a reason, but which one is only tested.
+  is just the listings that don't count, which leaves out an amenity that only loses to a better one.
+  Each has a reason, but which one is only tested.
 - The shortfall has just the mandatory facilities that are missed, the fewest rooms that each needs,
   and the points that are lacking.
 
@@ -104,14 +106,19 @@ The claims are beside the code, and most of the lemmas are in src/proofs/.
 - A plan's cost is the sum of its steps' prices, and it's called affordable just when that's within
   the budget.
 
+A band isn't called out of reach if doing every job would earn it. That's checked on every call.
+
 ## What's only tested
 - **That no plan is cheaper, and that none exists when a band is called out of reach.** The proofs
-  would allow a dear plan, or none. Proposals are compared with a model that tries every set of jobs
-  on 2,000 small random hotels. A second model, which is checked against the first, does the same for
-  600 hotels with up to 70 room types, or up to 200 rooms in one. Those also check that an
-  out-of-reach shortfall is what's left after every job.
+  would allow a dear plan, or a list of every job that left one out. Proposals are compared with a
+  model that tries every set of jobs on 2,000 small random hotels. A second model, which is checked
+  against the first, does the same for 600 hotels with up to 70 room types, or up to 200 rooms in
+  one. Those also check that an out-of-reach shortfall is what's left after every job.
 - **The text that's printed.** On random hotels of that size, one test follows each printed plan word
-  for word, and another compares the printed points, shares and shortfalls with the model's.
+  for word, both from the top and in the worst order that it allows, with the jobs on different days.
+  Another compares the printed points, shares and shortfalls with the model's.
 - **The JSON that's printed.** test/resort.py carries out each plan for the resort above, and recounts
   its rooms. It doesn't check that those plans are the cheapest.
-- **Reading the files and options,** which ones are refused, and which estimates are called unusable.
+- **Which estimates are called unusable, and why,** against a model on 1,000 small random hotels.
+- **Reading the files and options,** and which ones are refused.
+- **That another project can add the library.** test/library.sh runs the example above in one.

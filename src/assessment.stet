@@ -25,7 +25,7 @@ pub data Score { group: Name, award: Award }
 // The rooms that have one of the scheme's room facilities.
 pub data Coverage { facility: Name, share: Share }
 
-// Something that the hotel lists, but that earns it nothing.
+// Something that the hotel lists, but that doesn't count.
 pub data NotCounted { facility: Name, room_type: Name?, rooms: Rooms, flaws: List<Flaw> }
 
 // What keeps a hotel from a band.
@@ -201,7 +201,7 @@ fn room_coverage(rating: Rating) -> List<Coverage> {
   coverage
 }
 
-// It has just the listings that earn nothing, and gives a reason for each.
+// It has just the listings that don't count, and gives a reason for each.
 spec fn are_not_counted(rating: Rating, items: [NotCounted]) -> Bool {
   places(items) == rating.hotel.areas.flat_map(area => wasted(rating, area, area.listings))
     and every item in items { not item.flaws.is_empty() }
